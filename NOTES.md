@@ -1,0 +1,22 @@
+# Notes
+
+## Open questions
+SPEC.md says "the core format as you know it". That's read here as CoNLL-U in Universal
+Dependencies v2, which leaves these choices for the owner to confirm:
+
+- **Is `# sent_id` required?** Yes, as in UD v2. It has to be unique within its file, but not across
+  files, since one run may cover several treebanks.
+- **Are the universal labels part of the core?** Yes. A word needs one of the 17 UPOS tags and one of
+  the 37 relations, and `_` won't do. Subtypes and features are only checked for their shape.
+- **Is `SpaceAfter=No` a mistake on a word inside a range, or on an empty node?** No, it's ignored,
+  since SPEC.md says that those supply nothing to the text. UD's own validator rejects it.
+
+## Rules that must always hold
+1. A sentence passes only if its written tokens reproduce its text comment exactly. A range supplies
+   its own spelling in place of its words, and empty nodes supply nothing.
+2. Every tree that's printed has one root and no cycles.
+3. Every head is a word of the same sentence, and never a range or an empty node.
+4. A correct sentence is never refused, whatever is wrong with the sentences around it.
+5. No sentence is dropped in silence: it either passes, or has a mistake reported at one of its lines.
+6. A drawing shows every word once, under its own head.
+7. No file, however damaged, crashes the command or sends control codes to my terminal.
