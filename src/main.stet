@@ -4,6 +4,7 @@
 import cli
 import io
 import ./blocks { Block, Splitter }
+import ./draft { read_draft }
 import ./mistake { printable }
 
 // Checks CoNLL-U files, and reports their mistakes by line.
@@ -41,9 +42,15 @@ fn for_each_block(path: Path?, handle: fn(Block)) {
 
 fn check_file(path: Path?, name: Str, edit tally: Tally) {
   for_each_block(path, block => {
-    if not block.lines.is_empty() { tally.sentences += 1 }
-    tally.mistakes += block.mistakes.size
-    for mistake in block.mistakes { io.print_error("{name}:{mistake.line}: {mistake.message}") }
+    var mistakes = copy block.mistakes
+    if not block.lines.is_empty() {
+      tally.sentences += 1
+      _ = read_draft(block.lines, edit mistakes)
+    }
+
+    tally.mistakes += mistakes.size
+    mistakes.sort_by(mistake => mistake.line)
+    for mistake in mistakes { io.print_error("{name}:{mistake.line}: {mistake.message}") }
   }) catch e {
     io.print_error("conllu: {e}")
     tally.unreadable_files += 1

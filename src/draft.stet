@@ -1,0 +1,59 @@
+// Reads a sentence's lines one by one, before any rule about the whole sentence is checked.
+import unicode
+import ./blocks { Line }
+import ./mistake { Mistake }
+import ./node { Node, parse_node }
+
+// A comment of the form `# key = value`.
+pub data Comment { line: Int, key: Text, value: Text }
+
+pub data Draft {
+  first_line: Int,
+  comments: List<Comment> = [],
+  nodes: List<Node> = [],
+  is_complete: Bool = true,  // False if a line couldn't be read, so that `nodes` may have a gap.
+}
+
+// Just one space is dropped after the =, so that the value is exactly what was written.
+fn parse_comment(line: Int, body: Str) -> Comment? {
+  (key, value) = body.cut('=')
+  Comment { line, key: key.trim(), value: (try value).trim_prefix(" ") }
+}
+
+fn encoding_problem(text: Str) -> Str? {
+  if text.has('\r') { return "the line has a carriage return inside it" }
+  if not text.is_ascii() and unicode.nfc(text) != text {
+    return "the line isn't in Unicode's composed form (NFC)"
+  }
+
+  none
+}
+
+pub fn read_draft(lines: [Line], edit mistakes: List<Mistake>) -> Draft {
+  require not lines.is_empty()
+
+  var draft = Draft { first_line: lines[0].number }
+  for Line { number: line, bytes } in lines {
+    text = bytes.utf8() else {
+      mistakes.push(Mistake { line, message: "the line isn't valid UTF-8" })
+      draft.is_complete = false
+      continue
+    }
+
+    if encoding_problem(text) is some(message) { mistakes.push(Mistake { line, message }) }
+    if text.strip_prefix("#") is some(body) {
+      if not draft.nodes.is_empty() {
+        message = "a comment must come before its sentence's words (is a blank line missing?)"
+        mistakes.push(Mistake { line, message })
+      }
+
+      if parse_comment(line, body) is some(comment) { draft.comments.push(comment) }
+    } else if parse_node(line, text, edit mistakes) is some(node) {
+      draft.nodes.push(node)
+    } else {
+      draft.is_complete = false
+    }
+  }
+
+  draft
+}

@@ -1,0 +1,100 @@
+// Reads one line of ten columns: a word, a range or an empty node.
+import unicode
+import ./id { Id, parse_id, parse_number }
+import ./mistake { Mistake, quoted }
+
+pub data Node {
+  line: Int,
+  id: Id,
+  form: Text,
+  upos: Text = "_",
+  head: Size? = none,  // A word's HEAD, if it's a number. 0 marks the root.
+  relation: Text = "_",
+  has_space_after: Bool = true,
+}
+
+table Column | title: Str | allows_spaces: Bool {
+  id         | "ID"       | false
+  form       | "FORM"     | true
+  lemma      | "LEMMA"    | true
+  upos       | "UPOS"     | false
+  xpos       | "XPOS"     | false
+  feats      | "FEATS"    | false
+  head       | "HEAD"     | false
+  deprel     | "DEPREL"   | false
+  deps       | "DEPS"     | false
+  misc       | "MISC"     | true
+}
+
+fn spacing_problem(column: Column, value: Str) -> Text? {
+  if value.is_empty() { return "is empty (write _ for no value)" }
+  if not value.chars.any(char => char.is_space()) { return none }
+  if not column.allows_spaces { return "{quoted(value)} must not contain whitespace" }
+  if unicode.trim(value) != value { return "{quoted(value)} starts or ends with whitespace" }
+
+  none
+}
+
+fn head_problem(value: Str) -> Text? {
+  if parse_number(value) is not none { return none }
+
+  match parse_id(value) {
+    some(:range(_, _)) => "{value} is a range, and only a word can be a head"
+    some(:empty(_, _)) => "{value} is an empty node, and only a word can be a head"
+    else => "{quoted(value)} must be a word's ID, or 0 for the root"
+  }
+}
+
+fn word_problem(column: Column, value: Str) -> Text? {
+  if column == :head { head_problem(value) } else { none }
+}
+
+fn range_problem(column: Column, value: Str) -> Text? {
+  if column is :id | :form | :misc or value == "_" { return none }
+
+  // The one feature that belongs to a written token, and not to its words.
+  if column == :feats and value == "Typo=Yes" { return none }
+
+  "of a range must be _, not {quoted(value)}"
+}
+
+fn empty_node_problem(column: Column, value: Str) -> Text? {
+  if value == "_" { return none }
+  if column is :head | :deprel { return "of an empty node must be _, not {quoted(value)}" }
+
+  none
+}
+
+// Says what's wrong with a value, in words that follow its column's title.
+fn column_problem(id: Id, column: Column, value: Str) -> Text? {
+  spacing_problem(column, value) else match id {
+    :word(_) => word_problem(column, value)
+    :range(_, _) => range_problem(column, value)
+    :empty(_, _) => empty_node_problem(column, value)
+  }
+}
+
+// Reports the line's mistakes. Returns none if they leave no telling what the line was meant to be.
+pub fn parse_node(line: Int, text: Str, edit mistakes: List<Mistake>) -> Node? {
+  values = text.split('\t').list()
+  [id_text, form, _, upos, _, _, head, relation, _, misc] = values else {
+    message = "expected 10 columns separated by tabs, but found {values.size}"
+    mistakes.push(Mistake { line, message })
+    return none
+  }
+
+  id = parse_id(id_text) else {
+    message = "ID {quoted(id_text)} must be a word (3), a range (3-4) or an empty node (3.1)"
+    mistakes.push(Mistake { line, message })
+    return none
+  }
+
+  for at, column in Column.all {
+    if column_problem(id, column, values[at]) is some(problem) {
+      mistakes.push(Mistake { line, message: "{column.title} {problem}" })
+    }
+  }
+
+  has_space_after = not misc.split('|').has("SpaceAfter=No")
+  Node { line, id, form, upos, head: parse_number(head), relation, has_space_after }
+}
