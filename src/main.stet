@@ -4,8 +4,8 @@
 import cli
 import io
 import ./blocks { Block, Splitter }
-import ./draft { read_draft }
 import ./mistake { printable }
+import ./validator { Report, judge }
 
 // Checks CoNLL-U files, and reports their mistakes by line.
 data Options {
@@ -15,11 +15,21 @@ data Options {
 Options is cli.Cli { files as "FILE" }
 
 // What has been found so far, in all the files.
-type Tally { sentences: Int = 0, mistakes: Int = 0, unreadable_files: Int = 0 }
+type Tally { passed: Int = 0, failed: Int = 0, mistakes: Int = 0, unreadable_files: Int = 0 }
+
+fn Tally.add(edit self, report: Report) {
+  @mistakes += report.mistakes.size
+  match report.verdict {
+    :passed(_) => @passed += 1
+    :failed => @failed += 1
+    :no_sentence => {}
+  }
+}
 
 fn Tally.summary(self) -> Text {
-  sentences = @sentences.with_noun("sentence", "sentences")
-  summary = "{sentences}, {@mistakes.with_noun("mistake", "mistakes")}"
+  sentences = (@passed + @failed).with_noun("sentence", "sentences")
+  summary =
+    "{@passed.with_commas()} of {sentences} passed, {@mistakes.with_noun("mistake", "mistakes")}"
   if @unreadable_files == 0 { return summary }
 
   "{summary}, {@unreadable_files.with_noun("unreadable file", "unreadable files")}"
@@ -42,15 +52,9 @@ fn for_each_block(path: Path?, handle: fn(Block)) {
 
 fn check_file(path: Path?, name: Str, edit tally: Tally) {
   for_each_block(path, block => {
-    var mistakes = copy block.mistakes
-    if not block.lines.is_empty() {
-      tally.sentences += 1
-      _ = read_draft(block.lines, edit mistakes)
-    }
-
-    tally.mistakes += mistakes.size
-    mistakes.sort_by(mistake => mistake.line)
-    for mistake in mistakes { io.print_error("{name}:{mistake.line}: {mistake.message}") }
+    report = judge(block)
+    tally.add(report)
+    for mistake in report.mistakes { io.print_error("{name}:{mistake.line}: {mistake.message}") }
   }) catch e {
     io.print_error("conllu: {e}")
     tally.unreadable_files += 1

@@ -11,7 +11,7 @@ fn with_tool(scene: fn()) {
 test "a valid file exits with 0, whether it's named or piped" with scenarios {
   with_tool(() => {
     expect run_command(each("good", "", "-"), input: good)
-      == CommandResult { stderr: "1 sentence, 0 mistakes\n" }
+      == CommandResult { stderr: "1 of 1 sentence passed, 0 mistakes\n" }
   })
 }
 
@@ -19,7 +19,7 @@ test "mistakes are reported by file and line, and exit with 1" with scenarios {
   with_tool(() => {
     expect run_command("bad good -", input: bad) == CommandResult {
       exit_code: 1,
-      stderr: "bad:1: extra blank line\n<stdin>:1: extra blank line\n1 sentence, 2 mistakes\n",
+      stderr: "bad:1: extra blank line\n<stdin>:1: extra blank line\n1 of 1 sentence passed, 2 mistakes\n",
     }
   })
 }
@@ -28,7 +28,7 @@ test "an unreadable file exits with 2, and the others are still checked" with sc
   with_tool(() => {
     expect run_command("gone good") == CommandResult {
       exit_code: 2,
-      stderr: "conllu: \"gone\": no such file or folder\n1 sentence, 0 mistakes, 1 unreadable file\n",
+      stderr: "conllu: \"gone\": no such file or folder\n1 of 1 sentence passed, 0 mistakes, 1 unreadable file\n",
     }
   })
 }

@@ -20,7 +20,7 @@ expect_text() {
 
 printf '# sent_id = a\n# text = Go\n1\tGo\tgo\tVERB\t_\t_\t0\troot\t_\t_\n\n' > good
 expect_exit 0 "$PROGRAM" good
-expect_text err '1 sentence, 0 mistakes'
+expect_text err '1 of 1 sentence passed, 0 mistakes'
 
 echo | cat good - > bad
 expect_exit 1 "$PROGRAM" < bad
