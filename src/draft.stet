@@ -57,3 +57,27 @@ pub fn read_draft(lines: [Line], edit mistakes: List<Mistake>) -> Draft {
 
   draft
 }
+
+// Returns the first comment with this key, and reports it unless there's exactly one.
+pub fn Draft.required_comment(self, key: Str, edit mistakes: List<Mistake>) -> Comment? {
+  claim result == @comments.first_where(comment => comment.key == key)
+
+  matches = @comments.filter(comment => comment.key == key)
+  first = matches.first() else {
+    mistakes.push(Mistake {
+      line: @first_line,
+      message: "the sentence has no \"# {key} =\" comment",
+    })
+
+    return none
+  }
+
+  for Comment { line, .. } in matches[1..] {
+    mistakes.push(Mistake {
+      line,
+      message: "the sentence already has a {key}, on line {first.line}",
+    })
+  }
+
+  first
+}

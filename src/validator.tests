@@ -54,3 +54,13 @@ test "a mistake of layout isn't held against the sentence" {
   expect outcome("\u{feff}# sent_id = a\n# text = Go\n1 Go go VERB _ _ 0 root _ _")
     == ["1: the file starts with a byte-order mark", "passed"]
 }
+
+test "a sentence needs exactly one text, which its tokens reproduce" {
+  word = "1 Go go VERB _ _ 0 root _ _"
+  expect outcome("# sent_id = a\n# text_en = Go\n{word}")
+    == [`1: the sentence has no "# text =" comment`]
+  expect outcome("# sent_id = a\n# text = Go\n# text = Go\n{word}")
+    == ["3: the sentence already has a text, on line 2"]
+  expect outcome("# sent_id = a\n# text =\n{word}")
+    == [`3: token "Go" doesn't match the text, which has ended`]
+}
