@@ -1,21 +1,29 @@
 // Decides whether a sentence passes.
 import ./draft { Draft }
+import ./heads { are_heads_of, check_heads, words_of }
 import ./mistake { Mistake }
 import ./node { Node }
 import ./numbering { is_well_numbered, numbering_mistake }
 import ./spelling { reproduces, spelling_mistake }
+import ./tree { is_tree }
 
 // Only `check_sentence` can make one.
-pub type Sentence { pub readonly text: Text, pub readonly nodes: List<Node> }
+pub type Sentence {
+  pub readonly text: Text,
+  pub readonly nodes: List<Node>,
+  pub readonly heads: List<Size>,
+}
   claim is_well_numbered(@nodes)
   claim reproduces(@nodes, @text.bytes)
+  claim are_heads_of(@heads, @nodes.filter(node => node.id is :word(_))) and is_tree(@heads)
 
 // Applies the rules about a whole sentence, and reports each one that it breaks.
 pub fn check_sentence(take draft: Draft, edit mistakes: List<Mistake>) -> Sentence? {
   // An unreadable line has been reported already, and its gap would only cause false alarms.
   if not draft.is_complete { return none }
 
-  if not draft.nodes.any(node => node.id is :word(_)) {
+  words = words_of(draft.nodes)
+  if words.is_empty() {
     mistakes.push(Mistake { line: draft.first_line, message: "the sentence has no words" })
     return none
   }
@@ -26,11 +34,12 @@ pub fn check_sentence(take draft: Draft, edit mistakes: List<Mistake>) -> Senten
     return none
   }
 
+  heads = check_heads(words, edit mistakes)
   text = try text_comment
   if spelling_mistake(draft.nodes, text) is some(mistake) {
     mistakes.push(mistake)
     return none
   }
 
-  Sentence { text: text.value, nodes: draft.nodes }
+  Sentence { text: text.value, nodes: draft.nodes, heads: try heads }
 }

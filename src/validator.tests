@@ -64,3 +64,42 @@ test "a sentence needs exactly one text, which its tokens reproduce" {
   expect outcome("# sent_id = a\n# text =\n{word}")
     == [`3: token "Go" doesn't match the text, which has ended`]
 }
+
+// Three words with these heads, on lines 4, 5 and 7, among a range and an empty node.
+fn with_heads(heads: [Str; 3]) -> List<Text> {
+  relations = heads.map(head => if head == "0" { "root" } else { "dep" })
+  outcome("""
+    # sent_id = a
+    # text = del mar
+    1-2 del _ _ _ _ _ _ _ _
+    1 de de ADP _ _ {heads[0]} {relations[0]} _ _
+    2 el el DET _ _ {heads[1]} {relations[1]} _ _
+    2.1 gran gran ADJ _ _ _ _ _ _
+    3 mar mar NOUN _ _ {heads[2]} {relations[2]} _ _
+    """)
+}
+
+test "a tree's flaws are reported at their words' lines" {
+  expect with_heads(["3", "3", "0"]) == ["passed"]
+  expect with_heads(["0", "3", "0"]) == ["7: word 3 is a second root, after word 1"]
+  expect with_heads(["0", "2", "1"]) == ["5: word 2 is its own head"]
+  expect with_heads(["2", "3", "2"]) == [
+    "4: the sentence has no root (no word has HEAD 0)",
+    "5: the heads form a cycle: 2 -> 3 -> 2",
+  ]
+}
+
+test "neither a range nor an empty node is a head, or counts as a word" {
+  expect with_heads(["0", "1", "1-2"]) == ["7: HEAD 1-2 is a range, and only a word can be a head"]
+  expect with_heads(["0", "1", "2.1"])
+    == ["7: HEAD 2.1 is an empty node, and only a word can be a head"]
+  expect with_heads(["0", "1", "4"]) == ["7: HEAD 4 is past the last word, which is 3"]
+}
+
+test "one run reports mistakes in both the text and the tree" {
+  expect outcome("# sent_id = a\n# text = Go!\n1 Go go VERB _ _ 2 dep _ _") == [
+    `2: after the last token, the text continues "!"`,
+    "3: HEAD 2 is past the last word, which is 1",
+    "3: the sentence has no root (no word has HEAD 0)",
+  ]
+}
