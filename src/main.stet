@@ -5,7 +5,7 @@ import cli
 import io
 import ./blocks { Block, Splitter }
 import ./mistake { printable }
-import ./validator { Report, judge }
+import ./validator { Report, Validator }
 
 // Checks CoNLL-U files, and reports their mistakes by line.
 data Options {
@@ -20,7 +20,7 @@ type Tally { passed: Int = 0, failed: Int = 0, mistakes: Int = 0, unreadable_fil
 fn Tally.add(edit self, report: Report) {
   @mistakes += report.mistakes.size
   match report.verdict {
-    :passed(_) => @passed += 1
+    :passed(_, _) => @passed += 1
     :failed => @failed += 1
     :no_sentence => {}
   }
@@ -51,8 +51,9 @@ fn for_each_block(path: Path?, handle: fn(Block)) {
 }
 
 fn check_file(path: Path?, name: Str, edit tally: Tally) {
+  var validator = Validator()
   for_each_block(path, block => {
-    report = judge(block)
+    report = validator.judge(block)
     tally.add(report)
     for mistake in report.mistakes { io.print_error("{name}:{mistake.line}: {mistake.message}") }
   }) catch e {

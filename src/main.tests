@@ -39,3 +39,7 @@ test "help and wrong options" with scenarios {
     expect run_command("--nonsense").exit_code == 2
   })
 }
+
+test "two files may use the same sent_id" with scenarios {
+  with_tool(() => { expect run_command("good good").exit_code == 0 })
+}

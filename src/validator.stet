@@ -1,24 +1,51 @@
 // Judges the blocks of a file.
 import ./blocks { Block }
-import ./draft { read_draft }
-import ./mistake { Mistake }
+import ./draft { Comment, read_draft }
+import ./mistake { Mistake, quoted }
 import ./sentence { Sentence, check_sentence }
 
-pub type Verdict = passed(Sentence) | failed | no_sentence
+pub type Verdict = passed(name: Text, sentence: Sentence) | failed | no_sentence
 
 pub data Report { verdict: Verdict, mistakes: List<Mistake> }
 
+// All that one sentence of a file leaves for the next: the line on which each sent_id was first
+// used.
+pub type Validator { name_lines: Map<Text, Int> }
+
+pub fn Validator.new() -> Validator { Validator { name_lines: Map() } }
+
+// Records a sent_id, or says why it can't be used.
+fn Validator.register(edit self, name: Comment) -> Text? {
+  if name.value.is_empty() or name.value.chars.any(char => char.is_space()) {
+    return "sent_id {quoted(name.value)} must not be empty or contain whitespace"
+  }
+
+  if @name_lines.get(name.value) is some(line) {
+    return "sent_id {quoted(name.value)} was already used on line {line}"
+  }
+
+  @name_lines[name.value] = name.line
+  none
+}
+
 // The report's mistakes are in the order of their lines.
-pub fn judge(block: Block) -> Report {
+pub fn Validator.judge(edit self, block: Block) -> Report {
   if block.lines.is_empty() {
     return Report { verdict: :no_sentence, mistakes: block.mistakes }
   }
 
   var mistakes = List<Mistake>()
   draft = read_draft(block.lines, edit mistakes)
+  name = draft.required_comment("sent_id", edit mistakes)
+  if name is some(comment) and @register(comment) is some(message) {
+    mistakes.push(Mistake { line: comment.line, message })
+  }
+
   checked = check_sentence(draft, edit mistakes)
-  verdict: Verdict = if mistakes.is_empty() and checked is some(sentence) {
-    :passed(sentence)
+  verdict: Verdict = if mistakes.is_empty()
+      and name is some(comment)
+      and checked is some(sentence) {
+    :passed(comment.value, sentence)
   } else {
     :failed
   }

@@ -4,12 +4,12 @@ import ./samples { tabbed }
 // Judges a file whose columns are separated by spaces, and which lacks its final blank line. Lists
 // each mistake, and "passed" for each sentence that does.
 fn outcome(file: Str) -> List<Text> {
-  var splitter = Splitter(), found = List<Text>()
+  var splitter = Splitter(), validator = Validator(), found = List<Text>()
   text = tabbed(file) + "\n"
   for line in text.split('\n') {
-    report = judge(splitter.add(line) else continue)
+    report = validator.judge(splitter.add(line) else continue)
     for mistake in report.mistakes { found.push("{mistake.line}: {mistake.message}") }
-    if report.verdict is :passed(_) { found.push("passed") }
+    if report.verdict is :passed(_, _) { found.push("passed") }
   }
 
   found
@@ -102,4 +102,17 @@ test "one run reports mistakes in both the text and the tree" {
     "3: HEAD 2 is past the last word, which is 1",
     "3: the sentence has no root (no word has HEAD 0)",
   ]
+}
+
+test "a sentence needs exactly one sent_id, which no other in its file has" {
+  rest = "# text = Go\n1 Go go VERB _ _ 0 root _ _"
+  expect outcome(rest) == [`1: the sentence has no "# sent_id =" comment`]
+  expect outcome("# sent_id = a\n# sent_id = b\n{rest}")
+    == ["2: the sentence already has a sent_id, on line 1"]
+  expect outcome("# sent_id = a\n{rest}\n\n# sent_id = a\n{rest}")
+    == ["passed", `5: sent_id "a" was already used on line 1`]
+
+  name = each("", "a b")
+  expect outcome("# sent_id = {name}\n{rest}")
+    == ["1: sent_id \"{name}\" must not be empty or contain whitespace"]
 }
