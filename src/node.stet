@@ -1,6 +1,7 @@
 // Reads one line of ten columns: a word, a range or an empty node.
 import unicode
 import ./id { Id, parse_id, parse_number }
+import ./labels { features_problem, is_root_relation, relation_problem, tag_problem }
 import ./mistake { Mistake, quoted }
 
 pub data Node {
@@ -46,7 +47,13 @@ fn head_problem(value: Str) -> Text? {
 }
 
 fn word_problem(column: Column, value: Str) -> Text? {
-  if column == :head { head_problem(value) } else { none }
+  match column {
+    :upos => tag_problem(value)
+    :feats => features_problem(value)
+    :head => head_problem(value)
+    :deprel => relation_problem(value)
+    :id | :form | :lemma | :xpos | :deps | :misc => none
+  }
 }
 
 fn range_problem(column: Column, value: Str) -> Text? {
@@ -62,7 +69,7 @@ fn empty_node_problem(column: Column, value: Str) -> Text? {
   if value == "_" { return none }
   if column is :head | :deprel { return "of an empty node must be _, not {quoted(value)}" }
 
-  none
+  word_problem(column, value)
 }
 
 // Says what's wrong with a value, in words that follow its column's title.
@@ -72,6 +79,19 @@ fn column_problem(id: Id, column: Column, value: Str) -> Text? {
     :range(_, _) => range_problem(column, value)
     :empty(_, _) => empty_node_problem(column, value)
   }
+}
+
+// HEAD and DEPREL both say whether a word is the root, and they have to agree.
+fn root_problem(node: Node) -> Text? {
+  if node.id is not :word(_) { return none }
+
+  head = try node.head
+  if (head == 0) == is_root_relation(node.relation) { return none }
+  if head == 0 {
+    return "a word with HEAD 0 must have DEPREL root, not {quoted(node.relation)}"
+  }
+
+  "a word with DEPREL root must have HEAD 0, not {head}"
 }
 
 // Reports the line's mistakes. Returns none if they leave no telling what the line was meant to be.
@@ -96,5 +116,8 @@ pub fn parse_node(line: Int, text: Str, edit mistakes: List<Mistake>) -> Node? {
   }
 
   has_space_after = not misc.split('|').has("SpaceAfter=No")
-  Node { line, id, form, upos, head: parse_number(head), relation, has_space_after }
+  node = Node { line, id, form, upos, head: parse_number(head), relation, has_space_after }
+  if root_problem(node) is some(message) { mistakes.push(Mistake { line, message }) }
+
+  node
 }

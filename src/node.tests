@@ -70,3 +70,18 @@ test "ranges and empty nodes have no place in the tree" {
   expect problems("1.1 a a X _ _ 1 dep _ _")
     == [`HEAD of an empty node must be _, not "1"`, `DEPREL of an empty node must be _, not "dep"`]
 }
+
+test "the labels of words and empty nodes are checked" {
+  tag = `UPOS "NN" isn't a universal part-of-speech tag`
+  features = `FEATS repeats "B"`
+  expect problems("1 a a NN _ A=B,B 2 dobj _ _")
+    == [tag, features, `DEPREL "dobj" isn't a universal relation`]
+  expect problems("1.1 a a NN _ A=B,B _ _ _ _") == [tag, features]
+}
+
+test "HEAD and DEPREL agree on the root" {
+  expect problems("1 a a X _ _ 0 root:sub _ _").is_empty()
+  expect problems("1 a a X _ _ 0 obj _ _")
+    == [`a word with HEAD 0 must have DEPREL root, not "obj"`]
+  expect problems("1 a a X _ _ 2 root _ _") == ["a word with DEPREL root must have HEAD 0, not 2"]
+}
