@@ -1,18 +1,21 @@
-// conllu [FILE...]
+// conllu [-q] [FILE...]
 //
-// Reads each file a sentence at a time, and reports its mistakes on standard error.
+// Reads each file a sentence at a time, draws its valid sentences on standard output, and reports
+// its mistakes on standard error.
 import cli
 import io
 import ./blocks { Block, Splitter }
+import ./drawing { draw }
 import ./mistake { printable }
 import ./validator { Report, Validator }
 
-// Checks CoNLL-U files, and reports their mistakes by line.
+// Checks CoNLL-U files, reports their mistakes by line and draws their valid sentences as trees.
 data Options {
   files: List<cli.FileOrDash>,  // the files to check (standard input if there are none, or for -)
+  quiet: Bool,                  // don't draw the trees
 }
 
-Options is cli.Cli { files as "FILE" }
+Options is cli.Cli { files as "FILE", quiet as "-q --quiet" }
 
 // What has been found so far, in all the files.
 type Tally { passed: Int = 0, failed: Int = 0, mistakes: Int = 0, unreadable_files: Int = 0 }
@@ -50,12 +53,15 @@ fn for_each_block(path: Path?, handle: fn(Block)) {
   if splitter.finish() is some(block) { handle(block) }
 }
 
-fn check_file(path: Path?, name: Str, edit tally: Tally) {
+fn check_file(path: Path?, name: Str, is_quiet: Bool, edit tally: Tally) {
   var validator = Validator()
   for_each_block(path, block => {
     report = validator.judge(block)
     tally.add(report)
     for mistake in report.mistakes { io.print_error("{name}:{mistake.line}: {mistake.message}") }
+    if not is_quiet and report.verdict is :passed(sentence_name, sentence) {
+      draw(sentence_name, sentence, line => Console.print(line))
+    }
   }) catch e {
     io.print_error("conllu: {e}")
     tally.unreadable_files += 1
@@ -67,10 +73,10 @@ const stdin_name = "<stdin>"
 fn main() -> u8 {
   options = cli.read<Options>("conllu") catch e { return cli.report(e) }
   var tally = Tally {}
-  if options.files.is_empty() { check_file(none, stdin_name, edit tally) }
+  if options.files.is_empty() { check_file(none, stdin_name, options.quiet, edit tally) }
   for file in options.files {
     name = printable(file.file()?.text() else stdin_name)
-    check_file(file.path(), name, edit tally)
+    check_file(file.path(), name, options.quiet, edit tally)
   }
 
   io.print_error(tally.summary())
