@@ -1,29 +1,87 @@
 // The order in which a tree's words are drawn.
+import ./tree { Steps, ancestor, head_of, is_tree }
+
+part proofs/outline
 
 // `is_last` is true if the word is the last of its head's dependents.
 pub data Row { word: Size, depth: Size, is_last: Bool }
 
+pub spec fn appearances(rows: [Row], word: Int) -> Int { rows.count(row => row.word == word) }
+
+// The word that a reader would take for the head of a new row at this depth: the nearest one above
+// it that's indented less, or 0 if there's none.
+pub spec fn apparent_head(rows: [Row], depth: Int) -> Int {
+  last = rows.last() else return 0
+  if last.depth < depth { last.word } else { apparent_head(rows[..rows.size - 1], depth) }
+}
+
 // Lists the dependents of each word, and at 0 the root.
 fn group_by_head(heads: [Size]) -> List<List<Size>> {
+  claim is_grouping(result, heads, heads.size)
+
   var dependents = List.filled(heads.size + 1, List<Size>())
-  for at, head in heads { dependents[head].push(at + 1) }
+  for at, head in heads {
+    invariant is_grouping(dependents, heads, at)
+
+    dependents[head].push(at + 1)
+  }
+
   dependents
+}
+
+// Stacks up sibling words so that the first is popped first.
+fn push_siblings(edit waiting: List<Row>, words: [Size], depth: Size) {
+  claim waiting.size >= old waiting.size and waiting[..old waiting.size] == old waiting
+  claim every row in waiting[old waiting.size..] { words.has(row.word) and row.depth == depth }
+  claim every word: Size {
+    appearances(waiting, word) == appearances(old waiting, word) + words.count_of(word)
+  }
+
+  for at, word in reverse words {
+    invariant waiting.size >= old waiting.size and waiting[..old waiting.size] == old waiting
+    invariant every row in waiting[old waiting.size..] {
+      words.has(row.word) and row.depth == depth
+    }
+
+    invariant every each: Size {
+      appearances(waiting, each) == appearances(old waiting, each) + words[at..].count_of(each)
+    }
+
+    waiting.push(Row { word, depth, is_last: at == words.size - 1 })
+  }
 }
 
 // Each word is followed by its dependents in sentence order, and each of those by its own. This
 // keeps its own stack, since a tree can be as deep as its sentence is long.
 pub fn outline(heads: [Size]) -> List<Row> {
-  dependents = group_by_head(heads)
-  var rows = List<Row>()
-  var waiting: List<Row> = [Row { word: dependents[0][0], depth: 0, is_last: true }]
-  while waiting.pop() is some(row) {
-    rows.push(row)
-    below = dependents[row.word]
-    for at, word in reverse below {
-      waiting.push(Row { word, depth: row.depth + 1, is_last: at == below.size - 1 })
-    }
+  proved require is_tree(heads)
+  claim every row in result { 1 <= row.word <= heads.size }
+  claim every word in 1..heads.size + 1 { appearances(result, word) == 1 }
+  claim every at, row in result {
+    apparent_head(result[..at], row.depth) == head_of(heads, row.word)
   }
 
+  dependents = group_by_head(heads)
+  var rows = List<Row>(), waiting = List<Row>()
+  push_siblings(edit waiting, dependents[0], 0)
+  while waiting.pop() is some(row) {
+    invariant every each in rows { 1 <= each.word <= heads.size }
+    invariant every each in waiting { 1 <= each.word <= heads.size }
+    invariant follows_heads(heads, rows, waiting)
+    invariant every at, each in rows {
+      apparent_head(rows[..at], each.depth) == head_of(heads, each.word)
+    }
+
+    invariant every each in waiting { apparent_head(rows, each.depth) == head_of(heads, each.word) }
+    invariant every top in 0..waiting.size {
+      every at in 0..top { waiting[at].depth <= waiting[top].depth }
+    }
+
+    rows.push(row)
+    push_siblings(edit waiting, dependents[row.word], row.depth + 1)
+  }
+
+  proof all_appear_once(heads, rows)
   rows
 }
 
