@@ -2,7 +2,7 @@
 import unicode
 import ./blocks { Line }
 import ./mistake { Mistake }
-import ./node { Node, parse_node }
+import ./node { Node, lacks_head, parse_node }
 
 // A comment of the form `# key = value`.
 pub data Comment { line: Int, key: Text, value: Text }
@@ -12,6 +12,10 @@ pub data Draft {
   comments: List<Comment> = [],
   nodes: List<Node> = [],
   is_complete: Bool = true,  // False if a line couldn't be read, so that `nodes` may have a gap.
+}
+
+pub spec fn has_gaps(draft: Draft) -> Bool {
+  not draft.is_complete or any node in draft.nodes { lacks_head(node) }
 }
 
 // Just one space is dropped after the =, so that the value is exactly what was written.
@@ -31,9 +35,14 @@ fn encoding_problem(text: Str) -> Str? {
 
 pub fn read_draft(lines: [Line], edit mistakes: List<Mistake>) -> Draft {
   require not lines.is_empty()
+  claim mistakes.size >= old mistakes.size
+  claim if has_gaps(result) { mistakes.size > old mistakes.size }
 
   var draft = Draft { first_line: lines[0].number }
   for Line { number: line, bytes } in lines {
+    invariant mistakes.size >= old mistakes.size
+    invariant if has_gaps(draft) { mistakes.size > old mistakes.size }
+
     text = bytes.utf8() else {
       mistakes.push(Mistake { line, message: "the line isn't valid UTF-8" })
       draft.is_complete = false
@@ -61,6 +70,8 @@ pub fn read_draft(lines: [Line], edit mistakes: List<Mistake>) -> Draft {
 // Returns the first comment with this key, and reports it unless there's exactly one.
 pub fn Draft.required_comment(self, key: Str, edit mistakes: List<Mistake>) -> Comment? {
   claim result == @comments.first_where(comment => comment.key == key)
+  claim mistakes.size >= old mistakes.size
+  claim if result is none { mistakes.size > old mistakes.size }
 
   matches = @comments.filter(comment => comment.key == key)
   first = matches.first() else {

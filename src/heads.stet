@@ -31,6 +31,10 @@ fn describe(flaw: Flaw, words: [Node], heads: [Size]) -> Mistake {
 pub fn check_heads(words: [Node], edit mistakes: List<Mistake>) -> List<Size>? {
   require not words.is_empty()
   claim if result is some(heads) { are_heads_of(heads, words) and is_tree(heads) }
+  claim mistakes.size >= old mistakes.size
+  claim if result is none {
+    mistakes.size > old mistakes.size or any word in words { word.head is none }
+  }
 
   var heads = List<Size>()
   for at, word in words {

@@ -14,6 +14,9 @@ pub data Node {
   has_space_after: Bool = true,
 }
 
+// Only a word needs a HEAD.
+pub spec fn lacks_head(node: Node) -> Bool { node.id is :word(_) and node.head is none }
+
 table Column | title: Str | allows_spaces: Bool {
   id         | "ID"       | false
   form       | "FORM"     | true
@@ -96,6 +99,9 @@ fn root_problem(node: Node) -> Text? {
 
 // Reports the line's mistakes. Returns none if they leave no telling what the line was meant to be.
 pub fn parse_node(line: Int, text: Str, edit mistakes: List<Mistake>) -> Node? {
+  claim mistakes.size >= old mistakes.size
+  claim mistakes.size > old mistakes.size or (result is some(read) and not lacks_head(read))
+
   values = text.split('\t').list()
   [id_text, form, _, upos, _, _, head, relation, _, misc] = values else {
     message = "expected 10 columns separated by tabs, but found {values.size}"
@@ -110,6 +116,11 @@ pub fn parse_node(line: Int, text: Str, edit mistakes: List<Mistake>) -> Node? {
   }
 
   for at, column in Column.all {
+    invariant mistakes.size >= old mistakes.size
+    invariant if at > Int(Column.head) and id is :word(_) and parse_number(head) is none {
+      mistakes.size > old mistakes.size
+    }
+
     if column_problem(id, column, values[at]) is some(problem) {
       mistakes.push(Mistake { line, message: "{column.title} {problem}" })
     }

@@ -1,5 +1,5 @@
 // Decides whether a sentence passes.
-import ./draft { Draft }
+import ./draft { Draft, has_gaps }
 import ./heads { are_heads_of, check_heads, words_of }
 import ./mistake { Mistake }
 import ./node { Node }
@@ -18,7 +18,17 @@ pub type Sentence {
   claim are_heads_of(@heads, @nodes.filter(node => node.id is :word(_))) and is_tree(@heads)
 
 // Applies the rules about a whole sentence, and reports each one that it breaks.
-pub fn check_sentence(take draft: Draft, edit mistakes: List<Mistake>) -> Sentence? {
+pub fn check_sentence(draft: Draft, edit mistakes: List<Mistake>) -> Sentence? {
+  // What passed is this draft, with its own text comment.
+  claim if result is some(sentence) {
+    draft.is_complete
+      and sentence.nodes == draft.nodes
+      and draft.comments.first_where(comment => comment.key == "text")?.value == sentence.text
+  }
+
+  claim mistakes.size >= old mistakes.size
+  claim if result is none { mistakes.size > old mistakes.size or has_gaps(draft) }
+
   // An unreadable line has been reported already, and its gap would only cause false alarms.
   if not draft.is_complete { return none }
 

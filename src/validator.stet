@@ -30,6 +30,11 @@ fn Validator.register(edit self, name: Comment) -> Text? {
 
 // The report's mistakes are in the order of their lines.
 pub fn Validator.judge(edit self, block: Block) -> Report {
+  // No sentence is dropped in silence.
+  claim (result.verdict is :no_sentence) == block.lines.is_empty()
+  claim if result.verdict is :failed { result.mistakes.size > block.mistakes.size }
+  claim if result.verdict is not :failed { result.mistakes.size == block.mistakes.size }
+
   if block.lines.is_empty() {
     return Report { verdict: :no_sentence, mistakes: block.mistakes }
   }
