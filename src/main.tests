@@ -1,5 +1,6 @@
 // These tests run the real main on a simulated machine.
 import server/scenarios { CommandResult, run_command, start_command }
+import ./model
 import ./samples { tabbed }
 
 const good = "# sent_id = a\n# text = Go\n1\tGo\tgo\tVERB\t_\t_\t0\troot\t_\t_\n\n"
@@ -115,5 +116,42 @@ test "a reader that goes away ends the tool with 141" with scenarios {
     process = start_command("good")
     process.close_output()
     expect process.wait_for_exit(1m) == 141
+  })
+}
+
+test "generated files are judged and drawn as the model says" (plans: List<model.Plan>)
+    with scenarios {
+  // `sentence_at` holds the sentence that each line belongs to.
+  var input = "", drawings = "", sentence_at = List<Int>(), failing = Set<Int>()
+  for index, plan in plans {
+    sample = model.sample("s{index}", plan)
+    input += sample.lines.join("\n") + "\n\n"
+    sentence_at.grow_by(sample.lines.size + 1, index)
+    if sample.drawing is some(drawing) { drawings += drawing } else { failing.add(index) }
+  }
+
+  with_tool(() => {
+    result = run_command("", input: input)
+    expect result.stdout == drawings
+    expect result.exit_code == if failing.is_empty() { 0 } else { 1 }
+
+    blamed_lines = result.stderr.lines().filter_map(line => line.split(':').get(1)?.to_int())
+    expect Set.of(blamed_lines.map(line => sentence_at[line - 1])) == failing
+  })
+}
+
+test "a file with one byte changed, or cut short, still gets a verdict" (
+  position: u16,
+  new_byte: u8?,
+) with scenarios {
+  var input = concat([valid_example, mistakes_example])
+  at = Int(position) % input.size
+  if new_byte is some(byte) { input[at] = byte } else { input.truncate(at) }
+  with_tool(() => {
+    result = run_command("", input: input)
+    expect result.exit_code == if result.stderr.contains("<stdin>:") { 1 } else { 0 }
+    expect (result.stdout + result.stderr).chars.all(
+      char => char == '\n' or not char.is_unsafe_to_print()
+    )
   })
 }
