@@ -1,0 +1,56 @@
+#!/bin/sh
+# Runs a large treebank, and some very long sentences, through the built program, $PROGRAM.
+set -eu
+
+# Checks the summary that's printed for the file `in`, with any options that follow it.
+expect_summary() {
+  expected=$1
+  shift
+  "$PROGRAM" "$@" in > out 2> err || true
+  actual=$(tail -n 1 err)
+  [ "$actual" = "$expected" ] || { echo "expected '$expected', but got '$actual'"; exit 1; }
+}
+
+expect_lines() {
+  [ "$(wc -l < out)" -eq "$1" ] || { echo "expected $1 lines, but got $(wc -l < out)"; exit 1; }
+}
+
+# Writes $1 sentences of $2 words to `in`. $3 is an awk expression for the head of word i of n.
+generate() {
+  awk -v count="$1" -v n="$2" 'BEGIN {
+    for (s = 1; s <= count; s++) {
+      printf "# sent_id = s%d\n# text =", s
+      for (i = 1; i <= n; i++) printf " año%d", i
+      printf "\n"
+      for (i = 1; i <= n; i++) {
+        head = '"$3"'
+        printf "%d\taño%d\taño\tNOUN\t_\tGender=Masc|Number=Sing\t%d\t%s\t_\t_\n",
+          i, i, head, head == 0 ? "root" : "nmod"
+      }
+      printf "\n"
+    }
+  }' > in
+}
+
+# A treebank of a million words.
+generate 50000 20 'int(i / 2)'
+expect_summary '50,000 of 50,000 sentences passed, 0 mistakes'
+expect_lines 1100000
+
+# One wide tree.
+generate 1 200000 'i == 1 ? 0 : 1'
+expect_summary '1 of 1 sentence passed, 0 mistakes'
+expect_lines 200002
+
+# Deep trees. A drawing grows with the square of the depth, so only the smaller one is drawn.
+generate 1 200000 '(i + 1) % (n + 1)'
+expect_summary '1 of 1 sentence passed, 0 mistakes' --quiet
+generate 1 3000 'i - 1'
+expect_summary '1 of 1 sentence passed, 0 mistakes'
+expect_lines 3002
+
+# One long cycle, and then many short ones. Neither sentence has a root.
+generate 1 200000 'i % n + 1'
+expect_summary '0 of 1 sentence passed, 2 mistakes'
+generate 1 200000 'i'
+expect_summary '0 of 1 sentence passed, 200,001 mistakes'
