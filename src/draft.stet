@@ -71,10 +71,12 @@ pub fn read_draft(lines: [Line], edit mistakes: List<Mistake>) -> Draft {
 pub fn Draft.required_comment(self, key: Str, edit mistakes: List<Mistake>) -> Comment? {
   claim result == @comments.first_where(comment => comment.key == key)
   claim mistakes.size >= old mistakes.size
-  claim if result is none { mistakes.size > old mistakes.size }
+  claim if result is none and @is_complete { mistakes.size > old mistakes.size }
 
   matches = @comments.filter(comment => comment.key == key)
   first = matches.first() else {
+    if not @is_complete { return none }  // It may be on the line that couldn't be read.
+
     mistakes.push(Mistake {
       line: @first_line,
       message: "the sentence has no \"# {key} =\" comment",

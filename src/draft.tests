@@ -33,3 +33,10 @@ test "a line that can't be read leaves the draft incomplete" {
   expect not read([word, "2 words"]).0.is_complete
   expect not read([word, [0xff]]).0.is_complete
 }
+
+test "a comment isn't called missing if it may be on an unreadable line" {
+  var mistakes = List<Mistake>()
+  (draft, _) = read([concat(["# sent_id = caf", [0xe9]]), word])
+  expect draft.required_comment("sent_id", edit mistakes) is none
+  expect mistakes.is_empty()
+}
