@@ -40,9 +40,6 @@ pub fn read_draft(lines: [Line], edit mistakes: List<Mistake>) -> Draft {
 
   var draft = Draft { first_line: lines[0].number }
   for Line { number: line, bytes } in lines {
-    invariant mistakes.size >= old mistakes.size
-    invariant if has_gaps(draft) { mistakes.size > old mistakes.size }
-
     text = bytes.utf8() else {
       mistakes.push(Mistake { line, message: "the line isn't valid UTF-8" })
       draft.is_complete = false

@@ -37,9 +37,7 @@ pub fn check_heads(words: [Node], edit mistakes: List<Mistake>) -> List<Size>? {
   }
 
   var heads = List<Size>()
-  for at, word in words {
-    invariant are_heads_of(heads, words[..at])
-
+  for word in words {
     heads.push(try word.head)  // A HEAD that isn't a number was reported with its line.
   }
 

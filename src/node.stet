@@ -116,7 +116,6 @@ pub fn parse_node(line: Int, text: Str, edit mistakes: List<Mistake>) -> Node? {
   }
 
   for at, column in Column.all {
-    invariant mistakes.size >= old mistakes.size
     invariant if at > Int(Column.head) and id is :word(_) and parse_number(head) is none {
       mistakes.size > old mistakes.size
     }

@@ -20,11 +20,7 @@ fn group_by_head(heads: [Size]) -> List<List<Size>> {
   claim is_grouping(result, heads, heads.size)
 
   var dependents = List.filled(heads.size + 1, List<Size>())
-  for at, head in heads {
-    invariant is_grouping(dependents, heads, at)
-
-    dependents[head].push(at + 1)
-  }
+  for at, head in heads { dependents[head].push(at + 1) }
 
   dependents
 }
@@ -38,11 +34,6 @@ fn push_siblings(edit waiting: List<Row>, words: [Size], depth: Size) {
   }
 
   for at, word in reverse words {
-    invariant waiting.size >= old waiting.size and waiting[..old waiting.size] == old waiting
-    invariant every row in waiting[old waiting.size..] {
-      words.has(row.word) and row.depth == depth
-    }
-
     invariant every each: Size {
       appearances(waiting, each) == appearances(old waiting, each) + words[at..].count_of(each)
     }

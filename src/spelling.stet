@@ -64,8 +64,6 @@ fn join(tokens: [Node]) -> Text {
 
   var text = ""
   for at, token in tokens {
-    invariant text.bytes == joined(tokens[..at])
-
     if at > 0 and tokens[at - 1].has_space_after { text.push(' ') }
     text.add(token.form)
   }

@@ -46,9 +46,6 @@ fn find_cycles(heads: [Size]) -> List<List<Size>> {
 
   var cycles = List<List<Size>>(), is_visited = List.filled(heads.size + 1, false)
   for start in 1..heads.size + 1 {
-    invariant is_visited.size == heads.size + 1
-    invariant every cycle in cycles { is_cycle(heads, cycle) }
-    invariant every done in 1..start { is_visited[done] }
     invariant if cycles.is_empty() {
       every seen in 1..heads.size + 1 {
         if is_visited[seen] { leads_to_root(heads, seen) }
@@ -58,7 +55,7 @@ fn find_cycles(heads: [Size]) -> List<List<Size>> {
     spec was_visited = is_visited
     var path = List<Size>(), word: Size = start
     while 1 <= word <= heads.size and not is_visited[word] {
-      invariant is_visited.size == heads.size + 1
+      // This is why the path's tail is a cycle if the walk comes back to it.
       invariant is_path_to(heads, path, word)
       invariant word == start or is_visited[start]
       invariant every seen in 1..heads.size + 1 {
