@@ -20,3 +20,21 @@ Dependencies v2, which leaves these choices for the owner to confirm:
 5. No sentence is dropped in silence: it either passes, or has a mistake reported at one of its lines.
 6. A drawing shows every word once, under its own head.
 7. No file, however damaged, crashes the command or sends control codes to my terminal.
+
+## Other rules
+- A mistake of layout (a byte-order mark, CR LF, or a missing, extra or non-empty blank line) makes
+  the run exit with 1, but the sentence beside it can still pass and be drawn. Any other mistake
+  fails its sentence.
+- CR LF is reported once per file, at the first line that has it.
+- A file with no lines is valid, and has no sentences.
+- The text starts after the `=` and at most one space. Any other space, even at its end, counts.
+- `SpacesAfter` and the other items of MISC have no effect on the text.
+- A mistake in the text is reported at the first token that differs, or at the comment if text is
+  left over. A missing root is reported at word 1, and a cycle once, at one of its words.
+- Checks that would only echo an earlier mistake are skipped. After a line that can't be read, that's
+  all the checks of the whole sentence. After the first ID that's out of order, it's the other IDs,
+  the text and the tree. After a HEAD that isn't a number, it's the tree.
+- A sent_id can't be empty or contain whitespace, and counts as used even if its sentence fails.
+- Control and direction characters are printed as in `<U+001B>`. Messages do the same for invisible
+  characters and unusual spaces.
+- An unreadable file doesn't stop the others from being checked, and its exit code 2 outranks 1.
