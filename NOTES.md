@@ -32,8 +32,8 @@ Dependencies v2, which leaves these choices for the owner to confirm:
 - A mistake in the text is reported at the first token that differs, or at the comment if text is
   left over. A missing root is reported at word 1, and a cycle once, at one of its words.
 - Checks that would only echo an earlier mistake are skipped. After a line that can't be read, that's
-  all the checks of the whole sentence. After the first ID that's out of order, it's the other IDs,
-  the text and the tree. After a HEAD that isn't a number, it's the tree.
+  missing comments, the IDs, the text and the tree. After the first ID that's out of order, it's the
+  other IDs, the text and the tree. After a HEAD that isn't a number, it's the tree.
 - A sent_id can't be empty or contain whitespace, and counts as used even if its sentence fails.
 - Control and direction characters are printed as in `<U+001B>`. Messages do the same for invisible
   characters and unusual spaces.

@@ -31,6 +31,12 @@ fn describe(flaw: Flaw, words: [Node], heads: [Size]) -> Mistake {
 pub fn check_heads(words: [Node], edit mistakes: List<Mistake>) -> List<Size>? {
   require not words.is_empty()
   claim if result is some(heads) { are_heads_of(heads, words) and is_tree(heads) }
+  claim every given: List<Size> {
+    if are_heads_of(given, words) and is_tree(given) {
+      result == given and mistakes == old mistakes
+    }
+  }
+
   claim mistakes.size >= old mistakes.size
   claim if result is none {
     mistakes.size > old mistakes.size or any word in words { word.head is none }
@@ -39,6 +45,10 @@ pub fn check_heads(words: [Node], edit mistakes: List<Mistake>) -> List<Size>? {
   var heads = List<Size>()
   for word in words {
     heads.push(try word.head)  // A HEAD that isn't a number was reported with its line.
+  }
+
+  prove every given: List<Size> {
+    if are_heads_of(given, words) { given == heads }
   }
 
   flaws = find_flaws(heads)
