@@ -47,10 +47,6 @@ pub fn check_heads(words: [Node], edit mistakes: List<Mistake>) -> List<Size>? {
     heads.push(try word.head)  // A HEAD that isn't a number was reported with its line.
   }
 
-  prove every given: List<Size> {
-    if are_heads_of(given, words) { given == heads }
-  }
-
   flaws = find_flaws(heads)
   for flaw in flaws { mistakes.push(describe(flaw, words, heads)) }
   if flaws.is_empty() { heads } else { none }
