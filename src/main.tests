@@ -90,6 +90,102 @@ test "a sentence with a mistake isn't drawn" with scenarios {
   })
 }
 
+const missing_blank = "a blank line is missing before this comment, which starts a new sentence"
+
+const hi = "# sent_id = a\n# text = Hi\n1 Hi _ INTJ _ _ 0 root _ _\n"
+const hi_tree = "# a: Hi\n1 Hi (INTJ, root)\n\n"
+const yo = "# sent_id = b\n# text = Yo\n1 Yo _ INTJ _ _ 0 root _ _\n"
+const yo_tree = "# b: Yo\n1 Yo (INTJ, root)\n\n"
+
+// Checks all that's printed for a file with mistakes, which is given without its last blank line.
+fn expect_report(file: Str, trees: Str, mistakes: [Str], summary: Str) {
+  stderr = mistakes.map(mistake => "<stdin>:{mistake}\n").join("") + "{summary}\n"
+  expect run_command("", input: tabbed("{file}\n"))
+    == CommandResult { exit_code: 1, stdout: trees, stderr }
+}
+
+test "correct sentences pass with no blank line between them" with scenarios {
+  del = """
+    # newpar
+    # sent_id = c
+    # text = del
+    1-2 del _ _ _ _ _ _ _ _
+    1 de _ ADP _ _ 2 case _ _
+    2 el _ DET _ _ 0 root _ _
+    2.1 x _ _ _ _ _ _ _ _
+    """
+  del_tree = "# c: del\n2 el (DET, root) [1-2 del]\n└── 1 de (ADP, case) [1-2 del]\n\n"
+  go = "# sent_id = d\n# text = Go\n0.1 you _ _ _ _ _ _ _ _\n1 Go _ VERB _ _ 0 root _ _\n"
+  go_tree = "# d: Go\n1 Go (VERB, root)\n\n"
+  at_4 = "4: {missing_blank}"
+  with_tool(() => {
+    expect_report(hi + yo, hi_tree + yo_tree, [at_4], "2 of 2 sentences passed, 1 mistake")
+    expect_report("{hi}{del}\n", hi_tree + del_tree, [at_4], "2 of 2 sentences passed, 1 mistake")
+    expect_report(
+      "{hi}{del}\n{go}",
+      hi_tree + del_tree + go_tree,
+      [at_4, "11: {missing_blank}"],
+      "3 of 3 sentences passed, 2 mistakes",
+    )
+  })
+}
+
+test "a mistake beside a missing blank line fails only its own sentence" with scenarios {
+  at_4 = "4: {missing_blank}"
+  with_tool(() => {
+    expect_report(
+      hi + yo.replace("1 Yo", "1 Ya"),
+      hi_tree,
+      [at_4, `6: token "Ya" doesn't match the text, which continues "Yo"`],
+      "1 of 2 sentences passed, 2 mistakes",
+    )
+    expect_report(
+      hi.replace("0 root", "1 dep") + yo,
+      yo_tree,
+      ["3: the sentence has no root (no word has HEAD 0)", "3: word 1 is its own head", at_4],
+      "1 of 2 sentences passed, 3 mistakes",
+    )
+    expect_report(
+      hi + yo.replace("= b", "= a"),
+      hi_tree,
+      [at_4, `4: sent_id "a" was already used on line 1`],
+      "1 of 2 sentences passed, 2 mistakes",
+    )
+  })
+}
+
+test "other comments among the words, and IDs that just restart, fail their sentence"
+    with scenarios {
+  before_word_2 = """
+    # sent_id = a
+    # text = Hi there
+    1 Hi _ INTJ _ _ 0 root _ _
+    # note = check
+    2 there _ ADV _ _ 1 advmod _ _
+    """
+  before_any_word = """
+    # sent_id = c
+    # text = del
+    1-2 del _ _ _ _ _ _ _ _
+    # note = check
+    1 de _ ADP _ _ 2 case _ _
+    2 el _ DET _ _ 0 root _ _
+    """
+  late = "4: a comment must come before its sentence's words (is a blank line missing?)"
+  summary = "0 of 1 sentence passed, 1 mistake"
+  with_tool(() => {
+    expect_report("{before_word_2}\n", "", [late], summary)
+    expect_report("{before_any_word}\n", "", [late], summary)
+    expect_report("{hi}# note = check\n", "", [late], summary)
+    expect_report(
+      "{hi}1 Yo _ INTJ _ _ 0 root _ _\n",
+      "",
+      ["4: expected word 2, but found 1"],
+      summary,
+    )
+  })
+}
+
 test "control codes in a file don't reach the terminal" with scenarios {
   input = tabbed("""
     # sent_id = \u{7}
