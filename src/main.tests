@@ -1,5 +1,6 @@
 // These tests run the real main on a simulated machine.
 import server/scenarios { CommandResult, run_command, start_command }
+import ./joins
 import ./model
 import ./samples { tabbed }
 
@@ -233,6 +234,65 @@ test "generated files are judged and drawn as the model says" (plans: List<model
 
     blamed_lines = result.stderr.lines().filter_map(line => line.split(':').get(1)?.to_int())
     expect Set.of(blamed_lines.map(line => sentence_at[line - 1])) == failing
+  })
+}
+
+// Lists the mistakes in `stderr`, with each line number that they give passed through `renumber`.
+fn mistakes_in(stderr: Str, renumber: fn(Int) -> Int) -> List<(Int, Text)> {
+  var mistakes = List<(Int, Text)>()
+  for line in stderr.lines() {
+    (number, some(message)) = (line.strip_prefix("<stdin>:") else continue).cut_text(": ")
+      else panic("a mistake has a message")
+    renumbered = if message.cut_text(" on line ") is (before, some(other)) {
+      "{before} on line {renumber(other.to_int() else panic("not a line"))}"
+    } else {
+      "{message}"
+    }
+
+    mistakes.push((renumber(number.to_int() else panic("not a line")), renumbered))
+  }
+
+  mistakes
+}
+
+fn missing_blanks_in(stderr: Str) -> List<Int> {
+  mistakes_in(stderr, line => line)
+    .filter(mistake => mistake.1 == missing_blank)
+    .map(mistake => mistake.0)
+}
+
+test "generated sentences are drawn the same with no blank lines between them" (
+  first: model.Plan,
+  rest: List<model.Plan>,
+) with scenarios {
+  var lines = List<Text>(), drawings = "", missing = List<Int>()
+  for index, plan in [first] + rest {
+    sample = model.sample("s{index}", plan)
+    if index > 0 { missing.push(lines.size + 1) }
+    lines.extend(sample.lines)
+    if sample.drawing is some(drawing) { drawings += drawing }
+  }
+
+  with_tool(() => {
+    result = run_command("", input: lines.join("\n") + "\n\n")
+    expect result.stdout == drawings
+    expect missing_blanks_in(result.stderr) == missing
+  })
+}
+
+test "a missing blank line adds one mistake, and changes nothing else" (pieces: List<joins.Piece>)
+    with scenarios {
+  files = joins.files_of(joins.rows_of(pieces))
+  with_tool(() => {
+    joined = run_command("", input: files.joined)
+    mended = run_command("", input: files.mended)
+    expect joined.stdout == mended.stdout
+
+    mistakes = mistakes_in(joined.stderr, line => line)
+    expect mistakes.map(mistake => mistake.0).is_sorted()
+    expect missing_blanks_in(joined.stderr) == files.missing
+    expect mistakes.filter(mistake => mistake.1 != missing_blank)
+      == mistakes_in(mended.stderr, line => files.joined_lines[line - 1])
   })
 }
 
