@@ -16,15 +16,21 @@ Dependencies v2, which leaves these choices for the owner to confirm:
    its own spelling in place of its words, and empty nodes supply nothing.
 2. Every tree that's printed has one root and no cycles.
 3. Every head is a word of the same sentence, and never a range or an empty node.
-4. A correct sentence is never refused, whatever is wrong with the sentences around it.
+4. A correct sentence is never refused, whatever is wrong with the sentences around it. A sentence ends
+   at a blank line, at the end of its file, or where README.md's rule finds a missing blank line.
 5. No sentence is dropped in silence: it either passes, or has a mistake reported at one of its lines.
 6. A drawing shows every word once, under its own head.
 7. No file, however damaged, crashes the command or sends control codes to my terminal.
+8. Where a missing blank line is found, I get the trees and mistakes that I'd get with the line there,
+   apart from line numbers, plus that one mistake.
+9. No line is lost or judged in two sentences, and each mistake has its true line number.
 
 ## Other rules
 - A mistake of layout (a byte-order mark, CR LF, or a missing, extra or non-empty blank line) makes
   the run exit with 1, but the sentence beside it can still pass and be drawn. Any other mistake
   fails its sentence.
+- In finding a missing blank line, a line with no tab has no ID, and one with a well-formed ID counts
+  whatever else is wrong with it. The mistake is printed between those of the two sentences.
 - CR LF is reported once per file, at the first line that has it.
 - A file with no lines is valid, and has no sentences.
 - The text starts after the `=` and at most one space. Any other space, even at its end, counts.

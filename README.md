@@ -50,6 +50,16 @@ A word inside a range shows its written token in brackets. Empty nodes aren't dr
 
 It doesn't check what XPOS and DEPS hold, or whether a language has a given feature or subtype.
 
+## A missing blank line
+If a sentence already has a line with a word's ID, and then come one or more comments directly
+followed by a line whose ID is `1`, a range from 1, or `0.1`, a new sentence starts at the first of
+those comments. An ID is what stands before the first tab. The missing blank line is reported once,
+at that comment, so the run exits with 1. Both sentences are judged as if the line were there, and
+can still pass and be drawn.
+
+That's the only way in which a missing blank line between sentences is found. Any other comment among
+or after the words fails its sentence, and IDs that restart with no comment between are out of order.
+
 ## What's proved, and what's tested
 Proved, for any sentence once its lines have been read:
 - A sentence passes only if its IDs are in order, its written tokens reproduce its text comment, and

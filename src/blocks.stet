@@ -1,13 +1,39 @@
-// Splits a file into blocks, which are the runs of lines between blank lines.
+// Splits a file into blocks, which are the runs of lines between blank lines, or where one is
+// missing.
+import ./id { Id, parse_id }
 import ./mistake { Mistake }
 
 pub data Line { number: Int, bytes: List<u8> }
+
+fn Line.is_comment(self) -> Bool { @bytes.starts_with("#") }
+
+// What stands before the first tab, whatever is wrong with the rest of the line.
+fn Line.id(self) -> Id? {
+  (column, some(_)) = @bytes.cut('\t') else return none
+  parse_id(try column.utf8())
+}
+
+fn Line.has_word_id(self) -> Bool { @id() is some(:word(_)) }
+fn Line.has_first_id(self) -> Bool { @id() is some(:word(1) | :range(1, _) | :empty(0, 1)) }
 
 // The lines of one sentence, and any mistakes in how the file lays them out. Those make the file
 // invalid, but aren't held against the sentence. A stray blank line makes a block with no lines.
 pub data Block { lines: List<Line> = [], mistakes: List<Mistake> = [] }
 
-pub type Splitter { line_number: Int = 0, has_seen_crlf: Bool = false, block: Block = Block {} }
+// Removes the lines from index `at` on, and returns them with the mistakes that were found in them.
+fn Block.split_off(edit self, at: Int) -> Block {
+  first_line = @lines[at].number
+  mistakes = @mistakes.filter(mistake => mistake.line >= first_line)
+  @mistakes.retain(mistake => mistake.line < first_line)
+  Block { lines: @lines.split_off(at), mistakes }
+}
+
+pub type Splitter {
+  line_number: Int = 0,
+  has_seen_crlf: Bool = false,
+  block: Block = Block {},
+  has_word: Bool = false,  // Whether a line of `block` has a word's ID.
+}
 
 pub fn Splitter.new() -> Splitter { Splitter {} }
 
@@ -15,7 +41,37 @@ fn Splitter.report(edit self, message: Str) {
   @block.mistakes.push(Mistake { line: @line_number, message })
 }
 
-// Takes the next line, without its LF, and returns the block that it ends, if it's blank.
+fn Splitter.end_block(edit self, take next: Block = Block {}) -> Block {
+  @has_word = false
+  replace(edit @block, next)
+}
+
+// After a word, comments that lead straight to a sentence's first ID start a new sentence. Returns
+// the index of the first such comment, if `next` has that ID.
+fn Splitter.new_sentence_start(self, next: Line) -> Int? {
+  if not (@has_word and @block.lines.last()?.is_comment() == true and next.has_first_id()) {
+    return none
+  }
+
+  (try @block.lines.find_last_where(line => not line.is_comment())) + 1
+}
+
+// Takes a line that isn't blank, and returns the block before its own if a blank line is missing.
+fn Splitter.keep(edit self, take line: Line) -> Block? {
+  var ended: Block? = none
+  if @new_sentence_start(line) is some(start) {
+    message = "a blank line is missing before this comment, which starts a new sentence"
+    next = @block.split_off(start)
+    @block.mistakes.push(Mistake { line: next.lines[0].number, message })
+    ended = @end_block(next)
+  }
+
+  @has_word = @has_word or line.has_word_id()
+  @block.lines.push(line)
+  ended
+}
+
+// Takes the next line, without its LF, and returns the block that it shows to have ended, if any.
 pub fn Splitter.add(edit self, raw: [u8]) -> Block? {
   @line_number += 1
   var bytes = raw
@@ -33,10 +89,7 @@ pub fn Splitter.add(edit self, raw: [u8]) -> Block? {
     bytes = rest
   }
 
-  if not bytes.trim().is_empty() {
-    @block.lines.push(Line { number: @line_number, bytes })
-    return none
-  }
+  if not bytes.trim().is_empty() { return @keep(Line { number: @line_number, bytes }) }
 
   if @block.lines.is_empty() {
     @report("extra blank line")
@@ -44,7 +97,7 @@ pub fn Splitter.add(edit self, raw: [u8]) -> Block? {
     @report("the blank line after a sentence must not hold spaces or tabs")
   }
 
-  replace(edit @block, Block {})
+  @end_block()
 }
 
 // Returns the last block, if no blank line ended it.
@@ -52,5 +105,5 @@ pub fn Splitter.finish(edit self) -> Block? {
   if @block.lines.is_empty() { return none }
 
   @report("the last sentence must be followed by a blank line")
-  replace(edit @block, Block {})
+  @end_block()
 }

@@ -31,3 +31,30 @@ test "CR LF is reported once" {
   expect split(["a", "b\r", "\r", "c\r", "\r"])
     == ["1=a; 2=b; 2: lines must end with LF, not CR LF (reported once per file)", "4=c"]
 }
+
+const missing = "a blank line is missing before this comment, which starts a new sentence"
+
+test "after a word, comments and then a first ID start a new block" {
+  id = each("1", "1-2", "1-1", "0.1")
+  expect split(["7\ta", "x", "#a", "#b", "{id}\tb", ""])
+    == ["1=7\ta; 2=x; 3: {missing}", "3=#a; 4=#b; 5={id}\tb"]
+}
+
+test "no other line after a comment starts one" {
+  line = each("2\tb", "10\tb", "01\tb", "1.1\tb", "0.2\tb", "2-3\tb", "1-\tb", "1 \tb", "1")
+  expect split(["1\ta", "#", line, ""]) == ["1=1\ta; 2=#; 3={line}"]
+}
+
+test "nor does a first ID, until its own block has a word" {
+  line = each("1-2\ta", "0.1\ta", "0\ta", "1")
+  expect split(["1\ta", "", line, "#", "1\tb", ""]) == ["1=1\ta", "3={line}; 4=#; 5=1\tb"]
+  expect split(["1\ta", "#", "1-2\tb", "#", "1\tb", ""])
+    == ["1=1\ta; 2: {missing}", "2=#; 3=1-2\tb; 4=#; 5=1\tb"]
+}
+
+test "a mistake of layout goes with its line to the new block" {
+  expect split(["\u{feff}1\ta", "#\r", "1\tb", ""]) == [
+    "1=1\ta; 1: the file starts with a byte-order mark; 2: {missing}",
+    "2=#; 3=1\tb; 2: lines must end with LF, not CR LF (reported once per file)",
+  ]
+}
