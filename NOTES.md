@@ -1,15 +1,7 @@
 # Notes
 
 ## Open questions
-SPEC.md says "the core format as you know it". That's read here as CoNLL-U in Universal
-Dependencies v2, which leaves these choices for the owner to confirm:
-
-- **Is `# sent_id` required?** Yes, as in UD v2. It has to be unique within its file, but not across
-  files, since one run may cover several treebanks.
-- **Are the universal labels part of the core?** Yes. A word needs one of the 17 UPOS tags and one of
-  the 37 relations, and `_` won't do. Subtypes and features are only checked for their shape.
-- **Is `SpaceAfter=No` a mistake on a word inside a range, or on an empty node?** No, it's ignored,
-  since SPEC.md says that those supply nothing to the text. UD's own validator rejects it.
+None.
 
 ## Rules that must always hold
 1. A sentence passes only if its written tokens reproduce its text comment exactly. A range supplies
@@ -26,6 +18,12 @@ Dependencies v2, which leaves these choices for the owner to confirm:
 9. No line is lost or judged in two sentences, and each mistake has its true line number.
 
 ## Other rules
+- "The core format" in SPEC.md is CoNLL-U in Universal Dependencies v2.
+- `# sent_id` is required. It has to be unique within its file, but not across files, since one run
+  may cover several treebanks.
+- The universal labels are required. A word needs one of the 17 UPOS tags and one of the 37 relations,
+  and `_` won't do. Subtypes and features are only checked for their shape.
+- `SpaceAfter=No` is ignored on a word inside a range and on an empty node.
 - A mistake of layout (a byte-order mark, CR LF, or a missing, extra or non-empty blank line) makes
   the run exit with 1, but the sentence beside it can still pass and be drawn. Any other mistake
   fails its sentence.
