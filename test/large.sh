@@ -37,6 +37,29 @@ generate 50000 20 'int(i / 2)'
 expect_summary '50,000 of 50,000 sentences passed, 0 mistakes'
 expect_lines 1100000
 
+# The same trees are drawn if every blank line is missing.
+mv out trees
+grep . in > joined
+mv joined in
+expect_summary '50,000 of 50,000 sentences passed, 50,000 mistakes'
+cmp out trees
+
+# Looking for a missing blank line stays quick in a long run of comments, or of lines with no word.
+awk 'BEGIN {
+  for (s = 1; s <= 2; s++) {
+    for (i = 1; i <= 200000; i++) print "# a remark"
+    printf "# sent_id = s%d\n# text = a\n1\ta\t_\tX\t_\t_\t0\troot\t_\t_\n", s
+  }
+  printf "\n"
+}' > in
+expect_summary '2 of 2 sentences passed, 1 mistake'
+awk 'BEGIN {
+  print "# sent_id = s"
+  for (i = 1; i <= 100000; i++) printf "# a remark\n0.1\ta\t_\t_\t_\t_\t_\t_\t_\t_\n"
+  printf "\n"
+}' > in
+expect_summary '0 of 1 sentence passed, 100,000 mistakes'
+
 # One wide tree.
 generate 1 200000 'i == 1 ? 0 : 1'
 expect_summary '1 of 1 sentence passed, 0 mistakes'
