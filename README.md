@@ -61,6 +61,11 @@ That's the only way in which a missing blank line between sentences is found. An
 or after the words fails its sentence, and IDs that restart with no comment between are out of order.
 
 ## What's proved, and what's tested
+Proved, for each step of splitting a file into sentences:
+- No line that isn't blank is lost, repeated or moved, and each keeps its true number.
+- A line that isn't blank ends a sentence exactly where the rule for a missing blank line says.
+  Recognizing the comments and IDs that the rule speaks of is only tested.
+
 Proved, for any sentence once its lines have been read:
 - A sentence passes only if its IDs are in order, its written tokens reproduce its text comment, and
   its heads are words that form a tree with one root. No word in that tree is its own ancestor.
@@ -69,9 +74,10 @@ Proved, for any sentence once its lines have been read:
 - The outline from which a tree is drawn has every word once, and the nearest word above it that's
   indented less is its head.
 
-Only tested: splitting a file into sentences, reading columns and comments (including finding
-`SpaceAfter=No`), the other checks above, that a correct sentence passes all the checks together,
-the wording and line numbers of mistakes, turning an outline into text, escaping control codes, and
-that damaged input causes no crash. The whole command is compared with a simple model on generated
-files, and is run on a million words and on sentences of 200,000. Indexes and arithmetic that aren't
-proved safe are checked at run time.
+Only tested: the rest of splitting a file, that a missing blank line adds one mistake and changes
+nothing else, reading columns and comments (including finding `SpaceAfter=No`), the other checks
+above, that a correct sentence passes all the checks together, the wording and line numbers of
+mistakes, turning an outline into text, escaping control codes, and that damaged input causes no
+crash. The whole command is compared with a simple model on generated files, and is run on a million
+words and on sentences of 200,000. Indexes and arithmetic that aren't proved safe are checked at run
+time.

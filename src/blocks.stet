@@ -1,5 +1,4 @@
-// Splits a file into blocks, which are the runs of lines between blank lines, or where one is
-// missing.
+// Splits a file into blocks: at each blank line, and where one is missing between two sentences.
 import ./id { Id, parse_id }
 import ./mistake { Mistake }
 
@@ -32,7 +31,19 @@ pub type Splitter {
   line_number: Int = 0,
   has_seen_crlf: Bool = false,
   block: Block = Block {},
-  has_word: Bool = false,  // Whether a line of `block` has a word's ID.
+  has_word: Bool = false,
+}
+  claim @has_word == @block.lines.any(line => line.has_word_id())
+
+spec fn lines_of(block: Block?) -> [Line] {
+  if block is some(ended) { ended.lines } else { [] }
+}
+
+// A line without any byte-order mark or CR that's a mistake of layout, or none if it's blank.
+spec fn line_of(raw: [u8], number: Int) -> Line? {
+  unmarked = if number == 1 { raw.strip_prefix("\u{feff}") else raw } else { raw }
+  bytes = unmarked.strip_suffix("\r") else unmarked
+  if bytes.trim().is_empty() { none } else { Line { number, bytes } }
 }
 
 pub fn Splitter.new() -> Splitter { Splitter {} }
@@ -41,14 +52,25 @@ fn Splitter.report(edit self, message: Str) {
   @block.mistakes.push(Mistake { line: @line_number, message })
 }
 
-fn Splitter.end_block(edit self, take next: Block = Block {}) -> Block {
+fn Splitter.end_block(edit self) -> Block {
   @has_word = false
-  replace(edit @block, next)
+  replace(edit @block, Block {})
 }
 
-// After a word, comments that lead straight to a sentence's first ID start a new sentence. Returns
-// the index of the first such comment, if `next` has that ID.
+// After a word, comments that lead straight to a sentence's first ID start a new sentence. This
+// says whether `lines[start]` is the first of those, when `next` follows `lines`.
+spec fn starts_sentence(lines: [Line], start: Int, next: Line) -> Bool {
+  0 < start < lines.size
+    and next.has_first_id()
+    and not lines[start - 1].is_comment()
+    and (every at in start..lines.size { lines[at].is_comment() })
+    and any at in 0..start { lines[at].has_word_id() }
+}
+
+// Returns the index of the comment that starts a new sentence, if `next` shows that one does.
 fn Splitter.new_sentence_start(self, next: Line) -> Int? {
+  claim if result is some(start) { starts_sentence(@block.lines, start, next) }
+
   if not (@has_word and @block.lines.last()?.is_comment() == true and next.has_first_id()) {
     return none
   }
@@ -63,7 +85,8 @@ fn Splitter.keep(edit self, take line: Line) -> Block? {
     message = "a blank line is missing before this comment, which starts a new sentence"
     next = @block.split_off(start)
     @block.mistakes.push(Mistake { line: next.lines[0].number, message })
-    ended = @end_block(next)
+    ended = replace(edit @block, next)
+    @has_word = false
   }
 
   @has_word = @has_word or line.has_word_id()
@@ -73,6 +96,24 @@ fn Splitter.keep(edit self, take line: Line) -> Block? {
 
 // Takes the next line, without its LF, and returns the block that it shows to have ended, if any.
 pub fn Splitter.add(edit self, raw: [u8]) -> Block? {
+  // Each line that isn't blank is handed on or still held: once, in order and with its own number.
+  claim @line_number == old @line_number + 1
+  claim lines_of(result) + @block.lines == match line_of(raw, @line_number) {
+    some(line) => old @block.lines + [line]
+    none => old @block.lines
+  }
+
+  // Such a line ends the block wherever the rule finds a new sentence, and nowhere else.
+  claim if line_of(raw, @line_number) is some(line) and result is some(block) {
+    starts_sentence(old @block.lines, block.lines.size, line)
+  }
+
+  claim if line_of(raw, @line_number) is some(line) {
+    every start in 0..(old @block.lines).size {
+      if starts_sentence(old @block.lines, start, line) { lines_of(result).size == start }
+    }
+  }
+
   @line_number += 1
   var bytes = raw
   if @line_number == 1 and bytes.strip_prefix("\u{feff}") is some(rest) {
@@ -102,6 +143,8 @@ pub fn Splitter.add(edit self, raw: [u8]) -> Block? {
 
 // Returns the last block, if no blank line ended it.
 pub fn Splitter.finish(edit self) -> Block? {
+  claim lines_of(result) == old @block.lines and @block.lines.is_empty()
+
   if @block.lines.is_empty() { return none }
 
   @report("the last sentence must be followed by a blank line")
