@@ -1,7 +1,9 @@
 # Notes
 
 ## Open questions
-None.
+- **Should a comment count as one if a byte-order mark precedes it, in the middle of a file?** It
+  doesn't today. So if two files are joined with no blank line, and the second starts with that mark,
+  its first line is an unreadable line of the sentence before, and that sentence fails.
 
 ## Rules that must always hold
 1. A sentence passes only if its written tokens reproduce its text comment exactly. A range supplies
