@@ -1,19 +1,37 @@
 // Splits a file into blocks: at each blank line, and where one is missing between two sentences.
-import ./id { Id, parse_id }
+import ./id { Id, parse_id, spells }
 import ./mistake { Mistake }
 
 pub data Line { number: Int, bytes: List<u8> }
 
 fn Line.is_comment(self) -> Bool { @bytes.starts_with("#") }
 
-// What stands before the first tab, whatever is wrong with the rest of the line.
+// An ID is what stands before the first tab, whatever is wrong with the rest of the line.
+spec fn has_id(line: Line, id: Id) -> Bool {
+  line.bytes.find('\t') is some(tab) and spells(line.bytes[..tab], id)
+}
+
 fn Line.id(self) -> Id? {
+  claim every id: Id { (result == id) == has_id(self, id) }
+
   (column, some(_)) = @bytes.cut('\t') else return none
   parse_id(try column.utf8())
 }
 
-fn Line.has_word_id(self) -> Bool { @id() is some(:word(_)) }
-fn Line.has_first_id(self) -> Bool { @id() is some(:word(1) | :range(1, _) | :empty(0, 1)) }
+fn Line.has_word_id(self) -> Bool {
+  claim result == any number: Size { has_id(self, :word(number)) }
+
+  @id() is some(:word(_))
+}
+
+fn Line.has_first_id(self) -> Bool {
+  claim result
+    == (has_id(self, :word(1))
+      or has_id(self, :empty(0, 1))
+      or any last: Size { has_id(self, :range(1, last)) })
+
+  @id() is some(:word(1) | :range(1, _) | :empty(0, 1))
+}
 
 // The lines of one sentence, and any mistakes in how the file lays them out. Those make the file
 // invalid, but aren't held against the sentence. A stray blank line makes a block with no lines.

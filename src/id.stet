@@ -15,8 +15,24 @@ pub Id is Shown {
   }
 }
 
+// An ID has just one spelling: its numbers in plain digits. Only an empty node can start with 0.
+pub spec fn spells(text: [u8], id: Id) -> Bool {
+  match id {
+    :word(number) => number > 0 and text == decimal(number)
+    :range(first, last) => first > 0 and last > 0 and text == decimal(first) + ['-'] + decimal(last)
+    :empty(after, index) => index > 0 and text == decimal(after) + ['.'] + decimal(index)
+  }
+}
+
 // Reads plain digits, with no sign or leading zero.
 pub fn parse_number(text: Str) -> Size? {
+  claim if result is some(number) { text.bytes == decimal(number) } by { one_decimal(text.bytes) }
+  claim every number: Size {
+    if text.bytes == decimal(number) { result == number }
+  } by {
+    number_reads_back(number, 0)
+  }
+
   if text.size > 1 and text.starts_with("0") { return none }
 
   Size.of(try text.parse_digits(10))
@@ -28,6 +44,11 @@ fn parse_positive(text: Str) -> Size? {
 }
 
 pub fn parse_id(text: Str) -> Id? {
+  claim if result is some(id) { spells(text.bytes, id) }
+  claim every id: Id {
+    if spells(text.bytes, id) { result == id }
+  }
+
   if text.cut('-') is (first, some(last)) {
     return :range(try parse_positive(first), try parse_positive(last))
   }
