@@ -2,7 +2,7 @@
 import unicode
 import ./blocks { Line }
 import ./mistake { Mistake }
-import ./node { Node, lacks_head, parse_node }
+import ./node { Node, lacks_head, node_on, parse_node }
 
 // A comment of the form `# key = value`.
 pub data Comment { line: Int, key: Text, value: Text }
@@ -18,8 +18,41 @@ pub spec fn has_gaps(draft: Draft) -> Bool {
   not draft.is_complete or any node in draft.nodes { lacks_head(node) }
 }
 
+// The key is between the # and the first =. The value starts after that and at most one space.
+spec fn comment_on(line: Int, body: [u8]) -> Comment? {
+  equals = try body.find('=')
+  start = if body.get(equals + 1) == ' ' { equals + 2 } else { equals + 1 }
+  Comment { line, key: try body[..equals].trim().utf8(), value: try body[start..].utf8() }
+}
+
+pub spec fn comment_of(line: Line) -> Comment? {
+  if line.bytes.starts_with("#") and is_utf8(line.bytes) {
+    comment_on(line.number, line.bytes[1..])
+  } else {
+    none
+  }
+}
+
+pub spec fn node_of(line: Line) -> Node? {
+  if line.bytes.starts_with("#") { none } else { node_on(line.number, try line.bytes.utf8()) }
+}
+
+pub spec fn comments_of(lines: [Line]) -> [Comment] { lines.filter_map(line => comment_of(line)) }
+pub spec fn nodes_of(lines: [Line]) -> [Node] { lines.filter_map(line => node_of(line)) }
+
+// The value of the first comment with this key.
+pub spec fn value_of(key: Str, lines: [Line]) -> Text? {
+  comments_of(lines).first_where(comment => comment.key == key)?.value
+}
+
+pub spec fn is_readable(line: Line) -> Bool {
+  is_utf8(line.bytes) and (line.bytes.starts_with("#") or node_of(line) is not none)
+}
+
 // Just one space is dropped after the =, so that the value is exactly what was written.
 fn parse_comment(line: Int, body: Str) -> Comment? {
+  claim result == comment_on(line, body.bytes)
+
   (key, value) = body.cut('=')
   Comment { line, key: key.trim(), value: (try value).trim_prefix(" ") }
 }
@@ -35,11 +68,21 @@ fn encoding_problem(text: Str) -> Str? {
 
 pub fn read_draft(lines: [Line], edit mistakes: List<Mistake>) -> Draft {
   require not lines.is_empty()
+
+  // The draft is what the lines say, with nothing added, left out or moved.
+  claim result.first_line == lines[0].number
+  claim result.comments == comments_of(lines)
+  claim result.nodes == nodes_of(lines)
+  claim result.is_complete == every line in lines { is_readable(line) }
+
   claim mistakes.size >= old mistakes.size
   claim if has_gaps(result) { mistakes.size > old mistakes.size }
 
   var draft = Draft { first_line: lines[0].number }
-  for Line { number: line, bytes } in lines {
+  for at, Line { number: line, bytes } in lines {
+    invariant draft.comments == comments_of(lines[..at])
+    invariant draft.nodes == nodes_of(lines[..at])
+
     text = bytes.utf8() else {
       mistakes.push(Mistake { line, message: "the line isn't valid UTF-8" })
       draft.is_complete = false

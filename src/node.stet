@@ -30,6 +30,25 @@ table Column | title: Str | allows_spaces: Bool {
   misc       | "MISC"     | true
 }
 
+spec fn value_in(text: Str, column: Column) -> Str {
+  text.bytes.parts('\t').get(Int(column))?.utf8() else ""
+}
+
+// The node that a line stands for, if it has ten columns and an ID.
+pub spec fn node_on(line: Int, text: Str) -> Node? {
+  if text.bytes.parts('\t').size != 10 { return none }
+
+  Node {
+    line,
+    id: try parse_id(value_in(text, :id)),
+    form: value_in(text, :form),
+    upos: value_in(text, :upos),
+    head: parse_number(value_in(text, :head)),
+    relation: value_in(text, :deprel),
+    has_space_after: not value_in(text, :misc).bytes.parts('|').has("SpaceAfter=No"),
+  }
+}
+
 fn spacing_problem(column: Column, value: Str) -> Text? {
   if value.is_empty() { return "is empty (write _ for no value)" }
   if not value.chars.any(char => char.is_space()) { return none }
@@ -99,6 +118,7 @@ fn root_problem(node: Node) -> Text? {
 
 // Reports the line's mistakes. Returns none if they leave no telling what the line was meant to be.
 pub fn parse_node(line: Int, text: Str, edit mistakes: List<Mistake>) -> Node? {
+  claim result == node_on(line, text)
   claim mistakes.size >= old mistakes.size
   claim mistakes.size > old mistakes.size or (result is some(read) and not lacks_head(read))
 

@@ -1,6 +1,6 @@
 // Judges the blocks of a file.
 import ./blocks { Block }
-import ./draft { Comment, read_draft }
+import ./draft { Comment, is_readable, nodes_of, read_draft, value_of }
 import ./mistake { Mistake, quoted }
 import ./sentence { Sentence, check_sentence }
 
@@ -30,6 +30,14 @@ fn Validator.register(edit self, name: Comment) -> Text? {
 
 // The report's mistakes are in the order of their lines.
 pub fn Validator.judge(edit self, block: Block) -> Report {
+  // The sentence that passed is the block's: all of its nodes, with its own sent_id and text.
+  claim if result.verdict is :passed(name, sentence) {
+    (every line in block.lines { is_readable(line) })
+      and sentence.nodes == nodes_of(block.lines)
+      and value_of("text", block.lines) == sentence.text
+      and value_of("sent_id", block.lines) == name
+  }
+
   // No sentence is dropped in silence.
   claim (result.verdict is :no_sentence) == block.lines.is_empty()
   claim if result.verdict is :failed { result.mistakes.size > block.mistakes.size }
