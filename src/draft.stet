@@ -1,8 +1,8 @@
 // Reads a sentence's lines one by one, before any rule about the whole sentence is checked.
 import unicode
-import ./blocks { Line }
-import ./mistake { Mistake }
-import ./node { Node, lacks_head, node_on, parse_node }
+import ./blocks { Line, numbers_of }
+import ./mistake { Mistake, adds_only_at }
+import ./node { Node, lacks_head, lines_of, node_on, parse_node }
 
 // A comment of the form `# key = value`.
 pub data Comment { line: Int, key: Text, value: Text }
@@ -12,6 +12,11 @@ pub data Draft {
   comments: List<Comment> = [],
   nodes: List<Node> = [],
   is_complete: Bool = true,  // False if a line couldn't be read, so that `nodes` may have a gap.
+}
+
+// The lines at which a mistake in this draft can be reported.
+pub spec fn Draft.lines(self) -> [Int] {
+  [@first_line] + @comments.map(comment => comment.line) + lines_of(@nodes)
 }
 
 pub spec fn has_gaps(draft: Draft) -> Bool {
@@ -75,7 +80,8 @@ pub fn read_draft(lines: [Line], edit mistakes: List<Mistake>) -> Draft {
   claim result.nodes == nodes_of(lines)
   claim result.is_complete == every line in lines { is_readable(line) }
 
-  claim mistakes.size >= old mistakes.size
+  claim every line in result.lines() { numbers_of(lines).has(line) }
+  claim adds_only_at(numbers_of(lines), old mistakes, mistakes)
   claim if has_gaps(result) { mistakes.size > old mistakes.size }
 
   var draft = Draft { first_line: lines[0].number }
@@ -110,7 +116,7 @@ pub fn read_draft(lines: [Line], edit mistakes: List<Mistake>) -> Draft {
 // Returns the first comment with this key, and reports it unless there's exactly one.
 pub fn Draft.required_comment(self, key: Str, edit mistakes: List<Mistake>) -> Comment? {
   claim result == @comments.first_where(comment => comment.key == key)
-  claim mistakes.size >= old mistakes.size
+  claim adds_only_at(@lines(), old mistakes, mistakes)
   claim if result is none and @is_complete { mistakes.size > old mistakes.size }
 
   matches = @comments.filter(comment => comment.key == key)

@@ -1,6 +1,6 @@
 // Reports a tree's flaws at the lines of the words that they're about.
-import ./mistake { Mistake }
-import ./node { Node }
+import ./mistake { Mistake, adds_only_at }
+import ./node { Node, lines_of }
 import ./tree { Flaw, find_flaws, is_tree }
 
 // The words alone, since neither a range nor an empty node has a place in the tree.
@@ -37,7 +37,7 @@ pub fn check_heads(words: [Node], edit mistakes: List<Mistake>) -> List<Size>? {
     }
   }
 
-  claim mistakes.size >= old mistakes.size
+  claim adds_only_at(lines_of(words), old mistakes, mistakes)
   claim if result is none {
     mistakes.size > old mistakes.size or any word in words { word.head is none }
   }

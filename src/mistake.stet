@@ -3,6 +3,11 @@ import unicode
 
 pub data Mistake { line: Int, message: Text }
 
+// True if `after` is `before` and then any number of other mistakes, each at one of these lines.
+pub spec fn adds_only_at(lines: [Int], before: [Mistake], after: [Mistake]) -> Bool {
+  before.is_prefix_of(after) and every at in before.size..after.size { lines.has(after[at].line) }
+}
+
 fn escape(edit out: Text, char: Char) { out.add("<U+{Int(char).hex(4).upper_ascii()}>") }
 
 // Spells out the characters that a terminal would act on, as in <U+001B>.

@@ -2,7 +2,7 @@
 import unicode
 import ./id { Id, parse_id, parse_number }
 import ./labels { features_problem, is_root_relation, relation_problem, tag_problem }
-import ./mistake { Mistake, quoted }
+import ./mistake { Mistake, adds_only_at, quoted }
 
 pub data Node {
   line: Int,
@@ -13,6 +13,8 @@ pub data Node {
   relation: Text = "_",
   has_space_after: Bool = true,
 }
+
+pub spec fn lines_of(nodes: [Node]) -> [Int] { nodes.map(node => node.line) }
 
 // Only a word needs a HEAD.
 pub spec fn lacks_head(node: Node) -> Bool { node.id is :word(_) and node.head is none }
@@ -119,7 +121,7 @@ fn root_problem(node: Node) -> Text? {
 // Reports the line's mistakes. Returns none if they leave no telling what the line was meant to be.
 pub fn parse_node(line: Int, text: Str, edit mistakes: List<Mistake>) -> Node? {
   claim result == node_on(line, text)
-  claim mistakes.size >= old mistakes.size
+  claim adds_only_at([line], old mistakes, mistakes)
   claim mistakes.size > old mistakes.size or (result is some(read) and not lacks_head(read))
 
   values = text.split('\t').list()

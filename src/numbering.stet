@@ -60,6 +60,15 @@ fn Progress.problem(self, id: Id, total_words: Int) -> Text? {
 // Returns only the first ID that's out of place, since one slip usually displaces all the rest.
 pub fn numbering_mistake(nodes: [Node]) -> Mistake? {
   claim (result is none) == is_well_numbered(nodes)
+  claim if result is some(mistake) {
+    any at, node in nodes {
+      mistake.line == node.line
+        and not is_in_place(node.id, nodes[..at], word_count(nodes))
+        and every done in 0..at {
+          is_in_place(nodes[done].id, nodes[..done], word_count(nodes))
+        }
+    }
+  }
 
   total_words = nodes.count(node => node.id is :word(_))
   var progress = Progress {}

@@ -1,7 +1,7 @@
 // Decides whether a sentence passes.
 import ./draft { Draft, has_gaps }
 import ./heads { are_heads_of, check_heads, words_of }
-import ./mistake { Mistake }
+import ./mistake { Mistake, adds_only_at }
 import ./node { Node }
 import ./numbering { is_well_numbered, numbering_mistake }
 import ./spelling { reproduces, spelling_mistake }
@@ -26,7 +26,7 @@ pub fn check_sentence(draft: Draft, edit mistakes: List<Mistake>) -> Sentence? {
       and draft.comments.first_where(comment => comment.key == "text")?.value == sentence.text
   }
 
-  claim mistakes.size >= old mistakes.size
+  claim adds_only_at(draft.lines(), old mistakes, mistakes)
   claim if result is none { mistakes.size > old mistakes.size or has_gaps(draft) }
 
   // An unreadable line has been reported already, and its gap would only cause false alarms.

@@ -2,7 +2,7 @@
 import unicode
 import ./draft { Comment }
 import ./mistake { Mistake, quoted }
-import ./node { Node }
+import ./node { Node, lines_of }
 import ./numbering { is_well_numbered, word_count }
 
 // A range supplies its own spelling in place of its words, and empty nodes supply nothing.
@@ -108,6 +108,9 @@ fn explain_difference(tokens: [Node], text: Comment) -> Mistake {
 pub fn spelling_mistake(nodes: [Node], text: Comment) -> Mistake? {
   proved require is_well_numbered(nodes)
   claim (result is none) == reproduces(nodes, text.value.bytes)
+  claim if result is some(mistake) {
+    mistake.line == text.line or lines_of(nodes).has(mistake.line)
+  }
 
   tokens = written_tokens(nodes)
   if join(tokens) == text.value { none } else { explain_difference(tokens, text) }

@@ -36,6 +36,16 @@ pub spec fn is_cycle(heads: [Size], words: [Size]) -> Bool {
     and head_of(heads, words[words.size - 1]) == words[0]
 }
 
+pub spec fn has_flaw(heads: [Size], flaw: Flaw) -> Bool {
+  match flaw {
+    :no_root => not heads.has(0)
+    :extra_root(word, first) =>
+      1 <= first < word <= heads.size and heads[first - 1] == 0 and heads[word - 1] == 0
+    :unknown_head(word) => 1 <= word <= heads.size and heads[word - 1] > heads.size
+    :cycle(words) => is_cycle(heads, words)
+  }
+}
+
 // Follows the heads up from each word in turn. A walk stops at any word that has been visited, so
 // this takes linear time, and it has found a cycle if that word is on its own path.
 fn find_cycles(heads: [Size]) -> List<List<Size>> {
@@ -80,6 +90,7 @@ fn find_cycles(heads: [Size]) -> List<List<Size>> {
 
 pub fn find_flaws(heads: [Size]) -> List<Flaw> {
   claim result.is_empty() == is_tree(heads)
+  claim every flaw in result { has_flaw(heads, flaw) }
 
   var flaws = List<Flaw>(), root: Size? = none
   for at, head in heads {

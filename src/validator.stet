@@ -1,5 +1,5 @@
 // Judges the blocks of a file.
-import ./blocks { Block }
+import ./blocks { Block, numbers_of }
 import ./draft { Comment, is_readable, nodes_of, read_draft, value_of }
 import ./mistake { Mistake, quoted }
 import ./sentence { Sentence, check_sentence }
@@ -41,7 +41,23 @@ pub fn Validator.judge(edit self, block: Block) -> Report {
   // No sentence is dropped in silence.
   claim (result.verdict is :no_sentence) == block.lines.is_empty()
   claim if result.verdict is :failed { result.mistakes.size > block.mistakes.size }
+  claim if result.verdict is :failed {
+    any mistake in result.mistakes { numbers_of(block.lines).has(mistake.line) }
+  }
+
   claim if result.verdict is not :failed { result.mistakes.size == block.mistakes.size }
+
+  // The mistakes of layout are all passed on, and every other is at one of the sentence's lines.
+  claim every mistake in block.mistakes { result.mistakes.has(mistake) }
+  claim every mistake in result.mistakes {
+    block.mistakes.has(mistake) or numbers_of(block.lines).has(mistake.line)
+  }
+
+  claim if block.lines.is_empty() {
+    result.mistakes == block.mistakes
+  } else {
+    result.mistakes.map(mistake => mistake.line).is_sorted()
+  }
 
   if block.lines.is_empty() {
     return Report { verdict: :no_sentence, mistakes: block.mistakes }
@@ -63,7 +79,10 @@ pub fn Validator.judge(edit self, block: Block) -> Report {
     :failed
   }
 
+  prove every mistake in mistakes { numbers_of(block.lines).has(mistake.line) }
+  spec own = mistakes
   mistakes.extend(block.mistakes)
   mistakes.sort_by(mistake => mistake.line)
+  prove if own.first() is some(mistake) { mistakes.has(mistake) }
   Report { verdict, mistakes }
 }
