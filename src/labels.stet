@@ -13,13 +13,74 @@ const relations: [Str] = [
   "parataxis", "punct", "reparandum", "root", "vocative", "xcomp",
 ]
 
+pub spec fn is_tag(text: [u8]) -> Bool {
+  any tag in tags { tag.bytes == text }
+}
+
+// A universal relation, and perhaps a colon and a subtype.
+pub spec fn is_relation(text: [u8]) -> Bool {
+  (universal, subtype) = text.cut(':')
+  (any relation in relations { relation.bytes == universal }) and match subtype {
+    some(name) => name.size > 0 and every byte in name { byte is 'a'..='z' }
+    none => true
+  }
+}
+
+pub spec fn means_root(relation: [u8]) -> Bool {
+  relation == "root" or relation.starts_with("root:")
+}
+
+// [A-Z0-9][A-Za-z0-9]*
+spec fn is_value(text: [u8]) -> Bool {
+  text.size > 0
+    and text[0] is not 'a'..='z'
+    and every byte in text { byte is 'A'..='Z' | 'a'..='z' | '0'..='9' }
+}
+
+// [A-Z][A-Za-z0-9]*, and perhaps [a-z0-9]+ in brackets
+spec fn is_name(text: [u8]) -> Bool {
+  end = text.find_or_end('[')
+  is_value(text[..end])
+    and text[0] is 'A'..='Z'
+    and (end == text.size
+      or (end + 2 < text.size
+        and text[text.size - 1] == ']'
+        and every byte in text[end + 1..text.size - 1] { byte is 'a'..='z' | '0'..='9' }))
+}
+
+spec fn precedes(first: [u8], second: [u8]) -> Bool {
+  first.lower_ascii().less(second.lower_ascii())
+}
+
+spec fn name_of(feature: [u8]) -> [u8] { feature.cut('=').0 }
+
+spec fn is_feature(text: [u8]) -> Bool {
+  (name, some(listed)) = text.cut('=') else return false
+  values = listed.parts(',')
+  is_name(name)
+    and (every value in values { is_value(value) })
+    and every at in 1..values.size { precedes(values[at - 1], values[at]) }
+}
+
+pub spec fn is_feature_list(text: [u8]) -> Bool {
+  features = text.parts('|')
+  text == "_"
+    or ((every feature in features { is_feature(feature) }) and every at in 1..features.size {
+      precedes(name_of(features[at - 1]), name_of(features[at]))
+    })
+}
+
 // Each of these says what's wrong with a value, in words that follow its column's title.
 
 pub fn tag_problem(tag: Str) -> Text? {
+  claim (result is none) == is_tag(tag.bytes)
+
   if tags.has(tag) { none } else { "{quoted(tag)} isn't a universal part-of-speech tag" }
 }
 
 pub fn relation_problem(relation: Str) -> Text? {
+  claim (result is none) == is_relation(relation.bytes)
+
   (universal, subtype) = relation.cut(':')
   if not relations.has(universal) { return "{quoted(universal)} isn't a universal relation" }
   if subtype is some(name) and (name.is_empty() or not name.bytes.all(byte => byte is 'a'..='z')) {
@@ -29,10 +90,16 @@ pub fn relation_problem(relation: Str) -> Text? {
   none
 }
 
-pub fn is_root_relation(relation: Str) -> Bool { relation.cut(':').0 == "root" }
+pub fn is_root_relation(relation: Str) -> Bool {
+  claim result == means_root(relation.bytes)
+
+  relation.cut(':').0 == "root"
+}
 
 // A name such as Number, or Number[psor] with a layer.
 fn is_feature_name(text: Str) -> Bool {
+  claim result == is_name(text.bytes)
+
   (name, bracketed) = text.cut('[')
   if bracketed is some(rest) {
     layer = rest.strip_suffix("]") else return false
@@ -45,6 +112,8 @@ fn is_feature_name(text: Str) -> Bool {
 }
 
 fn is_feature_value(text: Str) -> Bool {
+  claim result == is_value(text.bytes)
+
   text.get(0) is some('A'..='Z' | '0'..='9') and is_alphanumeric(text)
 }
 
@@ -54,6 +123,9 @@ fn is_alphanumeric(text: Str) -> Bool {
 
 // Items have to be in alphabetical order, ignoring case, and none may be repeated.
 fn order_problem(items: [Str]) -> Text? {
+  claim (result is none)
+    == every at in 1..items.size { precedes(items[at - 1].bytes, items[at].bytes) }
+
   for at in 1..items.size {
     before = items[at - 1].lower_ascii()
     after = items[at].lower_ascii()
@@ -67,10 +139,16 @@ fn order_problem(items: [Str]) -> Text? {
 }
 
 pub fn features_problem(features: Str) -> Text? {
+  claim (result is none) == is_feature_list(features.bytes)
+
   if features == "_" { return none }
 
   var names = List<Str>()
+  spec items = features.bytes.parts('|')
   for feature in features.split('|') {
+    invariant names.size <= items.size and _rest.remaining() == items[names.size..]
+    invariant every at, name in names { is_feature(items[at]) and name.bytes == name_of(items[at]) }
+
     (name, listed) = feature.cut('=')
     values = (listed else "").split(',').list()
     if not is_feature_name(name) or not values.all(is_feature_value) {

@@ -1,6 +1,22 @@
 expect tags.size == 17 and tags.is_sorted()
 expect relations.size == 37 and relations.is_sorted()
 
+// The claims use the same two lists as the code, so these are written out again, in the groups that
+// the guidelines of Universal Dependencies have.
+test "every universal tag and relation is known" {
+  open_classes = "ADJ ADV INTJ NOUN PROPN VERB"
+  closed_classes = "ADP AUX CCONJ DET NUM PART PRON SCONJ"
+  expect "{open_classes} {closed_classes} PUNCT SYM X".words().list().sorted() == tags
+
+  groups = """
+    nsubj obj iobj csubj ccomp xcomp
+    obl vocative expl dislocated advcl advmod discourse aux cop mark
+    nmod appos nummod acl amod det clf case
+    conj cc fixed flat list parataxis compound orphan goeswith reparandum punct root dep
+    """
+  expect groups.words().list().sorted() == relations
+}
+
 test "only universal tags are accepted" {
   expect tag_problem("CCONJ") is none
   tag = each("CONJ", "noun", "NN", "_")
