@@ -1,7 +1,9 @@
 // Reads one line of ten columns: a word, a range or an empty node.
-import unicode
 import ./id { Id, parse_id, parse_number }
-import ./labels { features_problem, is_root_relation, relation_problem, tag_problem }
+import ./labels {
+  features_problem, is_feature_list, is_relation, is_root_relation, is_tag, means_root,
+  relation_problem, tag_problem,
+}
 import ./mistake { Mistake, adds_only_at, quoted }
 
 pub data Node {
@@ -51,11 +53,54 @@ pub spec fn node_on(line: Int, text: Str) -> Node? {
   }
 }
 
+// No column is empty, and only three can have whitespace inside them.
+spec fn is_well_spaced(column: Column, value: Str) -> Bool {
+  chars = value.chars.remaining()
+  chars.size > 0
+    and if column is :form | :lemma | :misc {
+      not chars[0].is_space() and not chars[chars.size - 1].is_space()
+    } else {
+      every char in chars { not char.is_space() }
+    }
+}
+
+// What each kind of line may have in each column.
+spec fn is_allowed(id: Id, column: Column, value: Str) -> Bool {
+  match (id, column) {
+    (_, :id | :form | :misc) => true
+    (:word(_) | :empty(_, _), :lemma | :xpos | :deps) => true
+    (:word(_), :upos) => is_tag(value.bytes)
+    (:word(_) | :empty(_, _), :feats) => is_feature_list(value.bytes)
+    (:word(_), :head) => parse_number(value) is not none
+    (:word(_), :deprel) => is_relation(value.bytes)
+    (:empty(_, _), :upos) => value == "_" or is_tag(value.bytes)
+    (:range(_, _), :feats) => value == "_" or value == "Typo=Yes"
+    else => value == "_"
+  }
+}
+
+spec fn is_correct_value(id: Id, column: Column, value: Str) -> Bool {
+  is_well_spaced(column, value) and is_allowed(id, column, value)
+}
+
+// All the rules that are about one node's line alone.
+pub spec fn is_correct_node(line: Int, text: Str) -> Bool {
+  node = node_on(line, text) else return false
+  (every column: Column { is_correct_value(node.id, column, value_in(text, column)) })
+    and if node.id is :word(_) { (node.head == 0) == means_root(node.relation.bytes) } else { true }
+}
+
 fn spacing_problem(column: Column, value: Str) -> Text? {
+  claim (result is none) == is_well_spaced(column, value)
+
   if value.is_empty() { return "is empty (write _ for no value)" }
   if not value.chars.any(char => char.is_space()) { return none }
   if not column.allows_spaces { return "{quoted(value)} must not contain whitespace" }
-  if unicode.trim(value) != value { return "{quoted(value)} starts or ends with whitespace" }
+
+  chars = value.char_list()
+  if chars[0].is_space() or chars[chars.size - 1].is_space() {
+    return "{quoted(value)} starts or ends with whitespace"
+  }
 
   none
 }
@@ -98,6 +143,8 @@ fn empty_node_problem(column: Column, value: Str) -> Text? {
 
 // Says what's wrong with a value, in words that follow its column's title.
 fn column_problem(id: Id, column: Column, value: Str) -> Text? {
+  claim (result is none) == is_correct_value(id, column, value)
+
   spacing_problem(column, value) else match id {
     :word(_) => word_problem(column, value)
     :range(_, _) => range_problem(column, value)
@@ -122,6 +169,7 @@ fn root_problem(node: Node) -> Text? {
 pub fn parse_node(line: Int, text: Str, edit mistakes: List<Mistake>) -> Node? {
   claim result == node_on(line, text)
   claim adds_only_at([line], old mistakes, mistakes)
+  claim (mistakes.size == old mistakes.size) == is_correct_node(line, text)
   claim mistakes.size > old mistakes.size or (result is some(read) and not lacks_head(read))
 
   values = text.split('\t').list()
@@ -138,8 +186,8 @@ pub fn parse_node(line: Int, text: Str, edit mistakes: List<Mistake>) -> Node? {
   }
 
   for at, column in Column.all {
-    invariant if at > Int(Column.head) and id is :word(_) and parse_number(head) is none {
-      mistakes.size > old mistakes.size
+    invariant (mistakes.size == old mistakes.size) == every done: Column {
+      if Int(done) < at { is_correct_value(id, done, value_in(text, done)) }
     }
 
     if column_problem(id, column, values[at]) is some(problem) {
