@@ -1,8 +1,8 @@
 // Reads a sentence's lines one by one, before any rule about the whole sentence is checked.
 import unicode
 import ./blocks { Line, numbers_of }
-import ./mistake { Mistake, adds_only_at }
-import ./node { Node, lacks_head, lines_of, node_on, parse_node }
+import ./mistake { Mistake, adds_only_at, is_blamed }
+import ./node { Node, is_correct_node, lacks_head, lines_of, node_on, parse_node }
 
 // A comment of the form `# key = value`.
 pub data Comment { line: Int, key: Text, value: Text }
@@ -54,6 +54,25 @@ pub spec fn is_readable(line: Line) -> Bool {
   is_utf8(line.bytes) and (line.bytes.starts_with("#") or node_of(line) is not none)
 }
 
+spec fn is_well_encoded(text: Str) -> Bool {
+  not text.bytes.has('\r') and unicode.nfc_spec(text.bytes) == text.bytes
+}
+
+// All the rules that are about one line, given the lines of its sentence that are `before` it.
+pub spec fn is_correct_line(line: Line, before: [Line]) -> Bool {
+  text = line.bytes.utf8() else return false
+  is_well_encoded(text)
+    and if line.bytes.starts_with("#") {
+      nodes_of(before).is_empty()
+    } else {
+      is_correct_node(line.number, text)
+    }
+}
+
+pub spec fn are_correct_lines(lines: [Line]) -> Bool {
+  every at, line in lines { is_correct_line(line, lines[..at]) }
+}
+
 // Just one space is dropped after the =, so that the value is exactly what was written.
 fn parse_comment(line: Int, body: Str) -> Comment? {
   claim result == comment_on(line, body.bytes)
@@ -63,6 +82,8 @@ fn parse_comment(line: Int, body: Str) -> Comment? {
 }
 
 fn encoding_problem(text: Str) -> Str? {
+  claim (result is none) == is_well_encoded(text)
+
   if text.has('\r') { return "the line has a carriage return inside it" }
   if not text.is_ascii() and unicode.nfc(text) != text {
     return "the line isn't in Unicode's composed form (NFC)"
@@ -83,11 +104,32 @@ pub fn read_draft(lines: [Line], edit mistakes: List<Mistake>) -> Draft {
   claim every line in result.lines() { numbers_of(lines).has(line) }
   claim adds_only_at(numbers_of(lines), old mistakes, mistakes)
   claim if has_gaps(result) { mistakes.size > old mistakes.size }
+  claim (mistakes.size == old mistakes.size) == are_correct_lines(lines)
+
+  // Each line that's wrong is blamed by its own number, and no other is.
+  claim every number: Int {
+    is_blamed(number, mistakes[old mistakes.size..]) == any at, line in lines {
+      line.number == number and not is_correct_line(line, lines[..at])
+    }
+  }
 
   var draft = Draft { first_line: lines[0].number }
   for at, Line { number: line, bytes } in lines {
     invariant draft.comments == comments_of(lines[..at])
     invariant draft.nodes == nodes_of(lines[..at])
+    invariant adds_only_at(numbers_of(lines), old mistakes, mistakes)
+    invariant (mistakes.size == old mistakes.size)
+      == every done in 0..at { is_correct_line(lines[done], lines[..done]) }
+    invariant every done in 0..at {
+      is_correct_line(lines[done], lines[..done])
+        or any new in old mistakes.size..mistakes.size { mistakes[new].line == lines[done].number }
+    }
+
+    invariant every new in old mistakes.size..mistakes.size {
+      any done in 0..at {
+        mistakes[new].line == lines[done].number and not is_correct_line(lines[done], lines[..done])
+      }
+    }
 
     text = bytes.utf8() else {
       mistakes.push(Mistake { line, message: "the line isn't valid UTF-8" })

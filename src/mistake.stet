@@ -8,6 +8,10 @@ pub spec fn adds_only_at(lines: [Int], before: [Mistake], after: [Mistake]) -> B
   before.is_prefix_of(after) and every at in before.size..after.size { lines.has(after[at].line) }
 }
 
+pub spec fn is_blamed(line: Int, mistakes: [Mistake]) -> Bool {
+  any mistake in mistakes { mistake.line == line }
+}
+
 fn escape(edit out: Text, char: Char) { out.add("<U+{Int(char).hex(4).upper_ascii()}>") }
 
 // Spells out the characters that a terminal would act on, as in <U+001B>.
