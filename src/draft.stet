@@ -45,6 +45,10 @@ pub spec fn node_of(line: Line) -> Node? {
 pub spec fn comments_of(lines: [Line]) -> [Comment] { lines.filter_map(line => comment_of(line)) }
 pub spec fn nodes_of(lines: [Line]) -> [Node] { lines.filter_map(line => node_of(line)) }
 
+pub spec fn has_one(key: Str, comments: [Comment]) -> Bool {
+  comments.count(comment => comment.key == key) == 1
+}
+
 // The value of the first comment with this key.
 pub spec fn value_of(key: Str, lines: [Line]) -> Text? {
   comments_of(lines).first_where(comment => comment.key == key)?.value
@@ -159,7 +163,9 @@ pub fn read_draft(lines: [Line], edit mistakes: List<Mistake>) -> Draft {
 pub fn Draft.required_comment(self, key: Str, edit mistakes: List<Mistake>) -> Comment? {
   claim result == @comments.first_where(comment => comment.key == key)
   claim adds_only_at(@lines(), old mistakes, mistakes)
-  claim if result is none and @is_complete { mistakes.size > old mistakes.size }
+  claim if @is_complete {
+    (mistakes.size == old mistakes.size) == has_one(key, @comments)
+  }
 
   matches = @comments.filter(comment => comment.key == key)
   first = matches.first() else {

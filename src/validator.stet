@@ -1,21 +1,52 @@
 // Judges the blocks of a file.
-import ./blocks { Block, numbers_of }
-import ./draft { Comment, is_readable, nodes_of, read_draft, value_of }
+import ./blocks { Block, Line, numbers_of }
+import ./draft {
+  Comment, are_correct_lines, comments_of, has_one, is_readable, nodes_of, read_draft, value_of,
+}
 import ./mistake { Mistake, quoted }
-import ./sentence { Sentence, check_sentence }
+import ./sentence { Sentence, check_sentence, is_sentence }
 
 pub type Verdict = passed(name: Text, sentence: Sentence) | failed | no_sentence
 
 pub data Report { verdict: Verdict, mistakes: List<Mistake> }
 
+spec fn is_name(text: Str) -> Bool {
+  text.size > 0 and every char in text.chars { not char.is_space() }
+}
+
+// Every rule that a sentence has to keep, except that its sent_id is new. Only its own lines count.
+spec fn is_correct(lines: [Line]) -> Bool {
+  name = value_of("sent_id", lines) else return false
+  text = value_of("text", lines) else return false
+  are_correct_lines(lines)
+    and has_one("sent_id", comments_of(lines))
+    and has_one("text", comments_of(lines))
+    and is_name(name)
+    and is_sentence(nodes_of(lines), text.bytes)
+}
+
 // All that one sentence of a file leaves for the next: the line on which each sent_id was first
 // used.
 pub type Validator { name_lines: Map<Text, Int> }
 
-pub fn Validator.new() -> Validator { Validator { name_lines: Map() } }
+pub fn Validator.new() -> Validator {
+  claim result.name_lines.is_empty()
+
+  Validator { name_lines: Map() }
+}
 
 // Records a sent_id, or says why it can't be used.
 fn Validator.register(edit self, name: Comment) -> Text? {
+  claim (result is none) == (is_name(name.value) and not (old @name_lines).has(name.value))
+  claim every other: Text {
+    @name_lines.get(other)
+      == if result is none and other == name.value {
+        name.line
+      } else {
+        (old @name_lines).get(other)
+      }
+  }
+
   if name.value.is_empty() or name.value.chars.any(char => char.is_space()) {
     return "sent_id {quoted(name.value)} must not be empty or contain whitespace"
   }
@@ -30,6 +61,17 @@ fn Validator.register(edit self, name: Comment) -> Text? {
 
 // The report's mistakes are in the order of their lines.
 pub fn Validator.judge(edit self, block: Block) -> Report {
+  // A sentence passes just if it's correct, and no earlier one has used its sent_id.
+  claim (result.verdict is :passed(_, _))
+    == (is_correct(block.lines)
+      and value_of("sent_id", block.lines) is some(name)
+      and not (old @name_lines).has(name))
+  claim every name: Text {
+    @name_lines.has(name)
+      == ((old @name_lines).has(name)
+        or (value_of("sent_id", block.lines) == name and is_name(name)))
+  }
+
   // The sentence that passed is the block's: all of its nodes, with its own sent_id and text.
   claim if result.verdict is :passed(name, sentence) {
     (every line in block.lines { is_readable(line) })
