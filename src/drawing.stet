@@ -1,11 +1,13 @@
 // Draws a sentence that has passed as an indented tree.
-import ./mistake { printable }
+import ./mistake { harmless_pieces_join, harmless_texts_join, is_harmless, printable }
 import ./node { Node }
 import ./outline { outline }
 import ./sentence { Sentence }
 
 // One label for each word, in order. A word inside a range also shows the token that it's part of.
 fn word_labels(nodes: [Node]) -> List<Text> {
+  claim every label in result { is_harmless(label) }
+
   var labels = List<Text>(), range_end = 0, range_note = ""
   for node in nodes {
     match node.id {
@@ -24,6 +26,18 @@ fn word_labels(nodes: [Node]) -> List<Text> {
   labels
 }
 
+fn dependent_line(indents: [Str], is_last: Bool, label: Str) -> Text {
+  proved require is_harmless(label) and every piece in indents { is_harmless(piece) }
+  claim is_harmless(result)
+
+  indent = indents.join("")
+  branch = if is_last { "└── " } else { "├── " }
+  proof harmless_pieces_join(indents)
+  proof harmless_texts_join(branch, label)
+  proof harmless_texts_join(indent, branch + label)
+  "{indent}{branch}{label}"
+}
+
 // Passes on one line at a time, since a deep tree's drawing is much larger than its sentence.
 pub fn draw(name: Str, sentence: Sentence, print: fn(Str)) {
   print(printable("# {name}: {sentence.text}"))
@@ -32,6 +46,8 @@ pub fn draw(name: Str, sentence: Sentence, print: fn(Str)) {
   // What each ancestor below the root adds to the indent: a bar, until its last sibling is drawn.
   var indents = List<Str>()
   for row in outline(sentence.heads) {
+    invariant every piece in indents { is_harmless(piece) }
+
     label = labels[row.word - 1]
     if row.depth == 0 {
       print(label)
@@ -39,7 +55,7 @@ pub fn draw(name: Str, sentence: Sentence, print: fn(Str)) {
     }
 
     indents.truncate(row.depth - 1)
-    print("{indents.join("")}{if row.is_last { "└── " } else { "├── " }}{label}")
+    print(dependent_line(indents, row.is_last, label))
     indents.push(if row.is_last { "    " } else { "│   " })
   }
 

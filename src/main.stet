@@ -6,8 +6,15 @@ import cli
 import io
 import ./blocks { Block, Splitter }
 import ./drawing { draw }
-import ./mistake { printable }
+import ./mistake { is_harmless, printable }
 import ./validator { Report, Validator }
+
+// No line that's printed has a control code. Only the help and the report of a wrong option, which
+// come before any file is read, are printed in another way.
+claim before Console.print(line) { is_harmless(line) }
+claim before io.print_error(line) { is_harmless(line) }
+claim never uses Stdout except [Console.print, cli.read, cli.report]
+claim never uses Log except [io.print_error, cli.read, cli.report]
 
 // Checks CoNLL-U files, reports their mistakes by line and draws their valid sentences as trees.
 data Options {
@@ -42,6 +49,8 @@ fn Tally.exit_code(self) -> u8 {
   if @unreadable_files > 0 { 2 } else if @mistakes > 0 { 1 } else { 0 }
 }
 
+fn tell(message: Str) { io.print_error(printable(message)) }
+
 fn for_each_block(path: Path?, handle: fn(Block)) {
   var input = io.reader_or_stdin(path), splitter = Splitter()
 
@@ -58,12 +67,12 @@ fn check_file(path: Path?, name: Str, is_quiet: Bool, edit tally: Tally) {
   for_each_block(path, block => {
     report = validator.judge(block)
     tally.add(report)
-    for mistake in report.mistakes { io.print_error("{name}:{mistake.line}: {mistake.message}") }
+    for mistake in report.mistakes { tell("{name}:{mistake.line}: {mistake.message}") }
     if not is_quiet and report.verdict is :passed(sentence_name, sentence) {
       draw(sentence_name, sentence, line => Console.print(line))
     }
   }) catch e {
-    io.print_error("conllu: {e}")
+    tell("conllu: {e}")
     tally.unreadable_files += 1
   }
 }
@@ -75,10 +84,10 @@ fn main() -> u8 {
   var tally = Tally {}
   if options.files.is_empty() { check_file(none, stdin_name, options.quiet, edit tally) }
   for file in options.files {
-    name = printable(file.file()?.text() else stdin_name)
+    name = file.file()?.text() else stdin_name
     check_file(file.path(), name, options.quiet, edit tally)
   }
 
-  io.print_error(tally.summary())
+  tell(tally.summary())
   tally.exit_code()
 }

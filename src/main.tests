@@ -208,6 +208,17 @@ test "control codes in a file don't reach the terminal" with scenarios {
   })
 }
 
+test "nor do control codes in a file's name, or in a wrong option" with scenarios {
+  scenarios.run(main, autostart: false, files: [("a\u{1b}[31m\u{202e}", bad)], () => {
+    expect run_command("a\u{1b}[31m\u{202e}").stderr
+      == "a<U+001B>[31m<U+202E>:1: extra blank line\n0 of 0 sentences passed, 1 mistake\n"
+    expect run_command("b\u{1b}[31m").stderr.lines()[0]
+      == `conllu: "b\x1b[31m": no such file or folder`
+    expect run_command("--\u{1b}[31m").stderr
+      == `conllu: unknown option "--\x1b[31m" (see --help)` + "\n"
+  })
+}
+
 test "a reader that goes away ends the tool with 141" with scenarios {
   with_tool(() => {
     process = start_command("good")
