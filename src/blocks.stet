@@ -41,6 +41,8 @@ pub data Block { lines: List<Line> = [], mistakes: List<Mistake> = [] }
 
 // Removes the lines from index `at` on, and returns them with the mistakes that were found in them.
 fn Block.split_off(edit self, at: Int) -> Block {
+  require 0 <= at < @lines.size
+
   first_line = @lines[at].number
   mistakes = @mistakes.filter(mistake => mistake.line >= first_line)
   @mistakes.retain(mistake => mistake.line < first_line)

@@ -1,4 +1,5 @@
 // Draws a sentence that has passed as an indented tree.
+import ./heads { words_of }
 import ./mistake { harmless_pieces_join, harmless_texts_join, is_harmless, printable }
 import ./node { Node }
 import ./outline { outline }
@@ -6,6 +7,7 @@ import ./sentence { Sentence }
 
 // One label for each word, in order. A word inside a range also shows the token that it's part of.
 fn word_labels(nodes: [Node]) -> List<Text> {
+  claim result.size == words_of(nodes).size
   claim every label in result { is_harmless(label) }
 
   var labels = List<Text>(), range_end = 0, range_note = ""

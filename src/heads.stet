@@ -1,7 +1,7 @@
 // Reports a tree's flaws at the lines of the words that they're about.
 import ./mistake { Mistake, adds_only_at }
 import ./node { Node, lines_of }
-import ./tree { Flaw, find_flaws, is_tree }
+import ./tree { Flaw, find_flaws, has_flaw, is_tree }
 
 // The words alone, since neither a range nor an empty node has a place in the tree.
 pub fn words_of(nodes: [Node]) -> List<Node> { nodes.filter(node => node.id is :word(_)) }
@@ -12,6 +12,8 @@ pub spec fn are_heads_of(heads: [Size], words: [Node]) -> Bool {
 }
 
 fn describe(flaw: Flaw, words: [Node], heads: [Size]) -> Mistake {
+  proved require words.size == heads.size and words.size > 0 and has_flaw(heads, flaw)
+
   (word, message) = match flaw {
     :no_root => (1, "the sentence has no root (no word has HEAD 0)")
     :extra_root(word, first) => (word, "word {word} is a second root, after word {first}")

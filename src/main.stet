@@ -2,6 +2,8 @@
 //
 // Reads each file a sentence at a time, draws its valid sentences on standard output, and reports
 // its mistakes on standard error.
+must only panic explicitly
+
 import cli
 import io
 import ./blocks { Block, Splitter }
@@ -25,10 +27,10 @@ data Options {
 Options is cli.Cli { files as "FILE", quiet as "-q --quiet" }
 
 // What has been found so far, in all the files.
-type Tally { passed: Int = 0, failed: Int = 0, mistakes: Int = 0, unreadable_files: Int = 0 }
+type Tally { passed: Size = 0, failed: Size = 0, mistakes: Size = 0, unreadable_files: Int = 0 }
 
 fn Tally.add(edit self, report: Report) {
-  @mistakes += report.mistakes.size
+  for _ in report.mistakes { @mistakes += 1 }
   match report.verdict {
     :passed(_, _) => @passed += 1
     :failed => @failed += 1

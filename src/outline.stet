@@ -17,6 +17,7 @@ pub spec fn apparent_head(rows: [Row], depth: Int) -> Int {
 
 // Lists the dependents of each word, and at 0 the root.
 fn group_by_head(heads: [Size]) -> List<List<Size>> {
+  proved require every head in heads { head <= heads.size }
   claim is_grouping(result, heads, heads.size)
 
   var dependents = List.filled(heads.size + 1, List<Size>())
@@ -46,6 +47,7 @@ fn push_siblings(edit waiting: List<Row>, words: [Size], depth: Size) {
 // keeps its own stack, since a tree can be as deep as its sentence is long.
 pub fn outline(heads: [Size]) -> List<Row> {
   proved require is_tree(heads)
+  claim terminates
   claim every row in result { 1 <= row.word <= heads.size }
   claim every word in 1..heads.size + 1 { appearances(result, word) == 1 }
   claim every at, row in result {
@@ -56,6 +58,8 @@ pub fn outline(heads: [Size]) -> List<Row> {
   var rows = List<Row>(), waiting = List<Row>()
   push_siblings(edit waiting, dependents[0], 0)
   while waiting.pop() is some(row) {
+    decreases heads.size - rows.size
+    invariant rows.size <= heads.size and has_no_repeats(rows)
     invariant every each in rows { 1 <= each.word <= heads.size }
     invariant every each in waiting { 1 <= each.word <= heads.size }
     invariant follows_heads(heads, rows, waiting)
@@ -68,6 +72,8 @@ pub fn outline(heads: [Size]) -> List<Row> {
       every at in 0..top { waiting[at].depth <= waiting[top].depth }
     }
 
+    proof is_not_drawn_yet(heads, rows, waiting + [row], row.word)
+    proof new_row_fits(heads, rows, row)
     rows.push(row)
     push_siblings(edit waiting, dependents[row.word], row.depth + 1)
   }

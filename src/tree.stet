@@ -65,6 +65,8 @@ fn find_cycles(heads: [Size]) -> List<List<Size>> {
     spec was_visited = is_visited
     var path = List<Size>(), word: Size = start
     while 1 <= word <= heads.size and not is_visited[word] {
+      decreases is_visited.count(is_seen => not is_seen)
+
       // This is why the path's tail is a cycle if the walk comes back to it.
       invariant is_path_to(heads, path, word)
       invariant word == start or is_visited[start]

@@ -61,6 +61,8 @@ fn Validator.register(edit self, name: Comment) -> Text? {
 
 // The report's mistakes are in the order of their lines.
 pub fn Validator.judge(edit self, block: Block) -> Report {
+  claim terminates
+
   // A sentence passes just if it's correct, and no earlier one has used its sent_id.
   claim (result.verdict is :passed(_, _))
     == (is_correct(block.lines)
