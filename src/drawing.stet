@@ -2,12 +2,20 @@
 import ./heads { words_of }
 import ./mistake { harmless_pieces_join, harmless_texts_join, is_harmless, printable }
 import ./node { Node }
-import ./outline { outline }
+import ./outline { Row, next_depth, outline }
 import ./sentence { Sentence }
+
+fn label_of(word: Node, note: Str) -> Text {
+  printable("{word.id} {word.form} ({word.upos}, {word.relation}){note}")
+}
 
 // One label for each word, in order. A word inside a range also shows the token that it's part of.
 fn word_labels(nodes: [Node]) -> List<Text> {
   claim result.size == words_of(nodes).size
+  claim every at, word in words_of(nodes) {
+    any note: Text { result[at] == label_of(word, note) }
+  }
+
   claim every label in result { is_harmless(label) }
 
   var labels = List<Text>(), range_end = 0, range_note = ""
@@ -15,7 +23,7 @@ fn word_labels(nodes: [Node]) -> List<Text> {
     match node.id {
       :word(number) => {
         note = if number <= range_end { range_note[..] } else { "" }
-        labels.push(printable("{number} {node.form} ({node.upos}, {node.relation}){note}"))
+        labels.push(label_of(node, note))
       }
       :range(_, last) => {
         range_end = last
@@ -28,13 +36,27 @@ fn word_labels(nodes: [Node]) -> List<Text> {
   labels
 }
 
-fn dependent_line(indents: [Str], is_last: Bool, label: Str) -> Text {
-  proved require is_harmless(label) and every piece in indents { is_harmless(piece) }
+spec fn is_one_level(piece: Str) -> Bool { piece == "    " or piece == "│   " }
+
+proof fn levels_add_up(indents: [Str]) {
+  require every piece in indents { is_one_level(piece) }
+  claim indents.join("").char_count() == 4 * indents.size
+
+  if indents.size > 0 { levels_add_up(indents[..indents.size - 1]) }
+}
+
+fn dependent_line(indents: [Str], row: Row, label: Str) -> Text {
+  proved require indents.size == row.depth - 1 and every piece in indents { is_one_level(piece) }
+  proved require is_harmless(label)
+
+  // The label is indented by four characters for each level.
+  claim result.ends_with(label) and result.char_count() == 4 * row.depth + label.char_count()
   claim is_harmless(result)
 
   indent = indents.join("")
-  branch = if is_last { "└── " } else { "├── " }
+  branch = if row.is_last { "└── " } else { "├── " }
   proof harmless_pieces_join(indents)
+  proof levels_add_up(indents)
   proof harmless_texts_join(branch, label)
   proof harmless_texts_join(indent, branch + label)
   "{indent}{branch}{label}"
@@ -47,8 +69,10 @@ pub fn draw(name: Str, sentence: Sentence, print: fn(Str)) {
 
   // What each ancestor below the root adds to the indent: a bar, until its last sibling is drawn.
   var indents = List<Str>()
-  for row in outline(sentence.heads) {
-    invariant every piece in indents { is_harmless(piece) }
+  rows = outline(sentence.heads)
+  for at, row in rows {
+    invariant every piece in indents { is_one_level(piece) }
+    invariant indents.size + 1 >= next_depth(rows[..at])
 
     label = labels[row.word - 1]
     if row.depth == 0 {
@@ -57,7 +81,7 @@ pub fn draw(name: Str, sentence: Sentence, print: fn(Str)) {
     }
 
     indents.truncate(row.depth - 1)
-    print(dependent_line(indents, row.is_last, label))
+    print(dependent_line(indents, row, label))
     indents.push(if row.is_last { "    " } else { "│   " })
   }
 

@@ -27,6 +27,16 @@ pub spec fn is_well_numbered(nodes: [Node]) -> Bool {
   every at in 0..nodes.size { is_in_place(nodes[at].id, nodes[..at], word_count(nodes)) }
 }
 
+// So the nth word is the one whose ID is n.
+pub proof fn words_count_up(nodes: [Node], end: Int) {
+  require is_well_numbered(nodes), 0 <= end <= nodes.size
+  claim every at, word in nodes[..end].filter(node => node.id is :word(_)) {
+    word.id is :word(number) and number == at + 1
+  }
+
+  if end > 0 { words_count_up(nodes, end - 1) }
+}
+
 // What the lines so far say about the next ID.
 data Progress { words: Size = 0, range_end: Size = 0, previous: Id? = none }
 

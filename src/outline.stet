@@ -15,6 +15,11 @@ pub spec fn apparent_head(rows: [Row], depth: Int) -> Int {
   if last.depth < depth { last.word } else { apparent_head(rows[..rows.size - 1], depth) }
 }
 
+// The deepest that a new row can be, since no level is skipped.
+pub spec fn next_depth(rows: [Row]) -> Int {
+  if rows.last() is some(last) { last.depth + 1 } else { 0 }
+}
+
 // Lists the dependents of each word, and at 0 the root.
 fn group_by_head(heads: [Size]) -> List<List<Size>> {
   proved require every head in heads { head <= heads.size }
@@ -54,6 +59,8 @@ pub fn outline(heads: [Size]) -> List<Row> {
     apparent_head(result[..at], row.depth) == head_of(heads, row.word)
   }
 
+  claim every at, row in result { row.depth <= next_depth(result[..at]) }
+
   dependents = group_by_head(heads)
   var rows = List<Row>(), waiting = List<Row>()
   push_siblings(edit waiting, dependents[0], 0)
@@ -68,6 +75,8 @@ pub fn outline(heads: [Size]) -> List<Row> {
     }
 
     invariant every each in waiting { apparent_head(rows, each.depth) == head_of(heads, each.word) }
+    invariant every at, each in rows { each.depth <= next_depth(rows[..at]) }
+    invariant every each in waiting { each.depth <= next_depth(rows) }
     invariant every top in 0..waiting.size {
       every at in 0..top { waiting[at].depth <= waiting[top].depth }
     }

@@ -3,9 +3,9 @@ import ./draft { Draft, has_gaps, has_one }
 import ./heads { are_heads_of, check_heads, words_of }
 import ./mistake { Mistake, adds_only_at }
 import ./node { Node }
-import ./numbering { is_well_numbered, numbering_mistake }
+import ./numbering { is_well_numbered, numbering_mistake, words_count_up }
 import ./spelling { reproduces, spelling_mistake }
-import ./tree { is_tree }
+import ./tree { is_tree, no_word_is_its_own_ancestor }
 
 // Only `check_sentence` can make one.
 pub type Sentence {
@@ -16,6 +16,22 @@ pub type Sentence {
   claim is_well_numbered(@nodes)
   claim reproduces(@nodes, @text.bytes)
   claim are_heads_of(@heads, @nodes.filter(node => node.id is :word(_))) and is_tree(@heads)
+
+// A head is the ID of another word of the sentence, so it's never a range or an empty node.
+pub proof fn heads_are_words(sentence: Sentence, word: Node) {
+  require sentence.nodes.has(word), word.id is :word(_)
+  claim word.head is some(head)
+    and word.id != :word(head)
+    and (head == 0 or any other in sentence.nodes { other.id == :word(head) })
+
+  words = sentence.nodes.filter(node => node.id is :word(_))
+  words_count_up(sentence.nodes, sentence.nodes.size)
+  if words.find(word) is some(at) {
+    no_word_is_its_own_ancestor(sentence.heads, at + 1, 1)
+    head = sentence.heads[at]
+    prove head == 0 or sentence.nodes.has(words[head - 1])
+  }
+}
 
 // The rules about a whole sentence.
 pub spec fn is_sentence(nodes: [Node], text: [u8]) -> Bool {
