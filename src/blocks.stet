@@ -42,6 +42,10 @@ pub data Block { lines: List<Line> = [], mistakes: List<Mistake> = [] }
 // Removes the lines from index `at` on, and returns them with the mistakes that were found in them.
 fn Block.split_off(edit self, at: Int) -> Block {
   require 0 <= at < @lines.size
+  claim @lines == (old @lines)[..at] and result.lines == (old @lines)[at..]
+  claim every line: Int {
+    count_at(line, @mistakes) + count_at(line, result.mistakes) == count_at(line, old @mistakes)
+  }
 
   first_line = @lines[at].number
   mistakes = @mistakes.filter(mistake => mistake.line >= first_line)
@@ -61,11 +65,38 @@ spec fn lines_of(block: Block?) -> [Line] {
   if block is some(ended) { ended.lines } else { [] }
 }
 
-// A line without any byte-order mark or CR that's a mistake of layout, or none if it's blank.
-spec fn line_of(raw: [u8], number: Int) -> Line? {
+spec fn mistakes_of(block: Block?) -> [Mistake] {
+  if block is some(ended) { ended.mistakes } else { [] }
+}
+
+spec fn count_at(line: Int, mistakes: [Mistake]) -> Int {
+  mistakes.count(mistake => mistake.line == line)
+}
+
+spec fn one_if(condition: Bool) -> Int {
+  if condition { 1 } else { 0 }
+}
+
+// A line without any byte-order mark or CR that's a mistake of layout.
+spec fn content_of(raw: [u8], number: Int) -> [u8] {
   unmarked = if number == 1 { raw.strip_prefix("\u{feff}") else raw } else { raw }
-  bytes = unmarked.strip_suffix("\r") else unmarked
+  unmarked.strip_suffix("\r") else unmarked
+}
+
+// This is none if the line is blank.
+spec fn line_of(raw: [u8], number: Int) -> Line? {
+  bytes = content_of(raw, number)
   if bytes.trim().is_empty() { none } else { Line { number, bytes } }
+}
+
+// How many mistakes of layout the next line has: a byte-order mark, the file's first CR LF, and
+// being a blank line that ends no sentence or isn't empty.
+spec fn Splitter.faults_in(self, raw: [u8]) -> Int {
+  number = @line_number + 1
+  content = content_of(raw, number)
+  one_if(number == 1 and raw.starts_with("\u{feff}"))
+    + one_if(raw.ends_with("\r") and not @has_seen_crlf)
+    + one_if(content.trim().is_empty() and (@block.lines.is_empty() or not content.is_empty()))
 }
 
 pub fn Splitter.new() -> Splitter { Splitter {} }
@@ -102,6 +133,12 @@ fn Splitter.new_sentence_start(self, next: Line) -> Int? {
 
 // Takes a line that isn't blank, and returns the block before its own if a blank line is missing.
 fn Splitter.keep(edit self, take line: Line) -> Block? {
+  claim every number: Int {
+    count_at(number, mistakes_of(result) + @block.mistakes)
+      == count_at(number, old @block.mistakes)
+        + one_if(result is not none and @block.lines.first()?.number == number)
+  }
+
   var ended: Block? = none
   if @new_sentence_start(line) is some(start) {
     message = "a blank line is missing before this comment, which starts a new sentence"
@@ -136,6 +173,16 @@ pub fn Splitter.add(edit self, raw: [u8]) -> Block? {
     }
   }
 
+  // No mistake is lost. The line adds its own, and one more at the comment if it splits a block.
+  claim if @block.lines.is_empty() { @block.mistakes.is_empty() }
+  claim @has_seen_crlf == (old @has_seen_crlf or raw.ends_with("\r"))
+  claim every line: Int {
+    count_at(line, mistakes_of(result) + @block.mistakes)
+      == count_at(line, old @block.mistakes)
+        + (if line == @line_number { (old self).faults_in(raw) } else { 0 })
+        + one_if(result is not none and @block.lines.first()?.number == line)
+  }
+
   @line_number += 1
   var bytes = raw
   if @line_number == 1 and bytes.strip_prefix("\u{feff}") is some(rest) {
@@ -166,6 +213,10 @@ pub fn Splitter.add(edit self, raw: [u8]) -> Block? {
 // Returns the last block, if no blank line ended it.
 pub fn Splitter.finish(edit self) -> Block? {
   claim lines_of(result) == old @block.lines and @block.lines.is_empty()
+  claim every line: Int {
+    count_at(line, mistakes_of(result) + @block.mistakes)
+      == count_at(line, old @block.mistakes) + one_if(result is not none and line == @line_number)
+  }
 
   if @block.lines.is_empty() { return none }
 
