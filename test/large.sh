@@ -1,6 +1,7 @@
 #!/bin/sh
 # Runs a large treebank, and some very long sentences, through the built program, $PROGRAM.
 set -eu
+export LC_ALL=C
 
 # Checks the summary that's printed for the file `in`, with any options that follow it.
 expect_summary() {
@@ -13,6 +14,27 @@ expect_summary() {
 
 expect_lines() {
   [ "$(wc -l < out)" -eq "$1" ] || { echo "expected $1 lines, but got $(wc -l < out)"; exit 1; }
+}
+
+# Reads each word's ID, FORM and head back from the drawings, and compares them with the file's.
+expect_trees() {
+  awk -F '\t' '/^# sent_id/ { s++ } NF == 10 { print s, $1, $2, $7 }' in | sort > written
+  sed 's/│/|/g; s/├── /|-- /; s/└── /`-- /' out | awk '
+    /^#/ { s++; next }
+    match($0, /[0-9]/) {
+      depth = (RSTART - 1) / 4
+      split(substr($0, RSTART), label, " ")
+      above[depth] = label[1]
+      print s, label[1], label[2], depth == 0 ? 0 : above[depth - 1]
+    }' | sort > drawn
+  cmp written drawn
+}
+
+# Checks that the mistakes that contain $1 are at just the lines of `in` that match $2, in order.
+expect_blamed() {
+  grep -nE "$2" in | cut -d : -f 1 > wrong
+  grep -F "$1" err | cut -d : -f 2 > blamed
+  cmp wrong blamed
 }
 
 # Writes $1 sentences of $2 words to `in`. $3 is an awk expression for the head of word i of n.
@@ -36,6 +58,7 @@ generate() {
 generate 50000 20 'int(i / 2)'
 expect_summary '50,000 of 50,000 sentences passed, 0 mistakes'
 expect_lines 1100000
+expect_trees
 
 # The same trees are drawn if every blank line is missing.
 mv out trees
@@ -43,6 +66,7 @@ grep . in > joined
 mv joined in
 expect_summary '50,000 of 50,000 sentences passed, 50,000 mistakes'
 cmp out trees
+expect_blamed 'a blank line is missing' '^# sent_id = s([2-9]|1.)'
 
 # Looking for a missing blank line stays quick in a long run of comments, or of lines with no word.
 awk 'BEGIN {
@@ -64,6 +88,7 @@ expect_summary '0 of 1 sentence passed, 100,000 mistakes'
 generate 1 200000 'i == 1 ? 0 : 1'
 expect_summary '1 of 1 sentence passed, 0 mistakes'
 expect_lines 200002
+expect_trees
 
 # Deep trees. A drawing grows with the square of the depth, so only the smaller one is drawn.
 generate 1 200000 '(i + 1) % (n + 1)'
@@ -71,9 +96,11 @@ expect_summary '1 of 1 sentence passed, 0 mistakes' --quiet
 generate 1 3000 'i - 1'
 expect_summary '1 of 1 sentence passed, 0 mistakes'
 expect_lines 3002
+expect_trees
 
 # One long cycle, and then many short ones. Neither sentence has a root.
 generate 1 200000 'i % n + 1'
 expect_summary '0 of 1 sentence passed, 2 mistakes'
 generate 1 200000 'i'
 expect_summary '0 of 1 sentence passed, 200,001 mistakes'
+expect_blamed 'is its own head' '^[0-9]'
