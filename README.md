@@ -61,23 +61,46 @@ That's the only way in which a missing blank line between sentences is found. An
 or after the words fails its sentence, and IDs that restart with no comment between are out of order.
 
 ## What's proved, and what's tested
-Proved, for each step of splitting a file into sentences:
+**Splitting a file.** Proved, for each line that's read:
 - No line that isn't blank is lost, repeated or moved, and each keeps its true number.
 - A line that isn't blank ends a sentence exactly where the rule for a missing blank line says.
-  Recognizing the comments and IDs that the rule speaks of is only tested.
+- A line gets as many mistakes of layout as it has, and a missing blank line adds exactly one, at
+  its comment. None is lost.
 
-Proved, for any sentence once its lines have been read:
-- A sentence passes only if its IDs are in order, its written tokens reproduce its text comment, and
-  its heads are words that form a tree with one root. No word in that tree is its own ancestor.
-- None of those three checks refuses a sentence that meets its rule.
-- A sentence that fails has at least one mistake in its report.
+Only tested: that a blank line ends its sentence, that each mistake of layout is printed beside the
+right sentence, and that over a whole file a missing blank line changes nothing else.
+
+**Judging a sentence.** Proved, from the bytes of its lines:
+- It passes if and only if its lines are UTF-8 in NFC with no CR inside, and it meets every rule
+  above for comments, columns, IDs, text and tree. All that other sentences can change is whether
+  its sent_id has been used.
+- The sentence that passed has the sent_id, text, IDs, forms, tags, heads, relations and
+  `SpaceAfter=No` that its lines have. So its written tokens reproduce its text comment, it has one
+  root, every other head is the ID of another of its words, and no word is its own ancestor.
+- A sentence that fails has a mistake at one of its own lines, and none elsewhere but those of
+  layout. Its mistakes are in the order of their lines.
+- A line that's wrong in its encoding or its columns, or is a comment after a node, is blamed by its
+  own number, and those checks blame no other. The ID that's blamed is the first that's out of place.
+
+These take the meaning of whitespace and NFC from Stet's libraries. Only tested: the two lists of
+universal labels, the wording of mistakes, and which of a sentence's lines is blamed for its text,
+its tree, its sent_id or a missing or repeated comment.
+
+**Drawing.** Proved:
 - The outline from which a tree is drawn has every word once, and the nearest word above it that's
   indented less is its head.
+- Each word's label is made from that word, and a row is indented by four characters for each level.
 
-Only tested: the rest of splitting a file, that a missing blank line adds one mistake and changes
-nothing else, reading columns and comments (including finding `SpaceAfter=No`), the other checks
-above, that a correct sentence passes all the checks together, the wording and line numbers of
-mistakes, turning an outline into text, escaping control codes, and that damaged input causes no
-crash. The whole command is compared with a simple model on generated files, and is run on a million
-words and on sentences of 200,000. Indexes and arithmetic that aren't proved safe are checked at run
-time.
+Only tested: printing each row with its own label, what a label says, and where the bars go.
+
+**The whole command.** Proved:
+- No line that it prints has a control character or a mark of direction. The help and the report of
+  a wrong option are left out of that proof, and only the report is tested for it.
+- No index, sum or requirement in its own code can fail, apart from its counts of lines, sentences,
+  mistakes and files. Those are checked at run time, and have room for at least 2^56.
+- Judging a sentence and outlining its tree always come to an end.
+
+Only tested: that Stet's libraries don't crash on damaged input, and the loop in src/main.stet, which
+judges each sentence of each file, prints the results, and sets the summary and the exit code. The
+command is compared with a simple model on generated files. It's also run on a million words and on
+sentences of 200,000, and what it draws of those is read back and compared with the file.
