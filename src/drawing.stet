@@ -71,8 +71,9 @@ pub fn draw(name: Str, sentence: Sentence, print: fn(Str)) {
   var indents = List<Str>()
   rows = outline(sentence.heads)
   for at, row in rows {
-    invariant every piece in indents { is_one_level(piece) }
+    // An outline skips no level, so there's always an indent for each ancestor of the next row.
     invariant indents.size + 1 >= next_depth(rows[..at])
+      and every piece in indents { is_one_level(piece) }
 
     label = labels[row.word - 1]
     if row.depth == 0 {

@@ -29,8 +29,6 @@ pub fn parse_number(text: Str) -> Size? {
   claim if result is some(number) { text.bytes == decimal(number) } by { one_decimal(text.bytes) }
   claim every number: Size {
     if text.bytes == decimal(number) { result == number }
-  } by {
-    number_reads_back(number, 0)
   }
 
   if text.size > 1 and text.starts_with("0") { return none }

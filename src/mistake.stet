@@ -28,8 +28,6 @@ proof fn plain_ascii_is_harmless(text: [u8]) {
 
 pub proof fn harmless_texts_join(first: Str, second: Str) {
   claim is_harmless(first + second) == (is_harmless(first) and is_harmless(second))
-
-  utf8_chars_join(first.bytes, second.bytes)
 }
 
 pub proof fn harmless_pieces_join(pieces: [Str]) {
@@ -48,7 +46,6 @@ fn escape(edit out: Text, char: Char) {
 
   escaped = "<U+{Int(char).hex(4).upper_ascii()}>"
   proof plain_ascii_is_harmless(escaped)
-  proof harmless_texts_join(out, escaped)
   out.add(escaped)
 }
 

@@ -66,16 +66,13 @@ pub fn outline(heads: [Size]) -> List<Row> {
   push_siblings(edit waiting, dependents[0], 0)
   while waiting.pop() is some(row) {
     decreases heads.size - rows.size
+
+    // No word is drawn twice, which is why the loop ends.
     invariant rows.size <= heads.size and has_no_repeats(rows)
     invariant every each in rows { 1 <= each.word <= heads.size }
     invariant every each in waiting { 1 <= each.word <= heads.size }
     invariant follows_heads(heads, rows, waiting)
-    invariant every at, each in rows {
-      apparent_head(rows[..at], each.depth) == head_of(heads, each.word)
-    }
-
     invariant every each in waiting { apparent_head(rows, each.depth) == head_of(heads, each.word) }
-    invariant every at, each in rows { each.depth <= next_depth(rows[..at]) }
     invariant every each in waiting { each.depth <= next_depth(rows) }
     invariant every top in 0..waiting.size {
       every at in 0..top { waiting[at].depth <= waiting[top].depth }
