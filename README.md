@@ -80,7 +80,7 @@ right sentence, and that over a whole file a missing blank line changes nothing 
 - A sentence that fails has a mistake at one of its own lines, and none elsewhere but those of
   layout. Its mistakes are in the order of their lines.
 - A line that's wrong in its encoding or its columns, or is a comment after a node, is blamed by its
-  own number, and those checks blame no other. The ID that's blamed is the first that's out of place.
+  own number, and those checks blame no other. The check of IDs picks the first that's out of place.
 
 These take the meaning of whitespace and NFC from Stet's libraries. Only tested: the two lists of
 universal labels, the wording of mistakes, and which of a sentence's lines is blamed for its text,

@@ -1,9 +1,10 @@
 // Judges the blocks of a file.
 import ./blocks { Block, Line, numbers_of }
 import ./draft {
-  Comment, are_correct_lines, comments_of, has_one, is_readable, nodes_of, read_draft, value_of,
+  Comment, are_correct_lines, comments_of, has_one, is_correct_line, is_readable, nodes_of,
+  read_draft, value_of,
 }
-import ./mistake { Mistake, quoted }
+import ./mistake { Mistake, is_blamed, quoted }
 import ./sentence { Sentence, check_sentence, is_sentence }
 
 pub type Verdict = passed(name: Text, sentence: Sentence) | failed | no_sentence
@@ -91,6 +92,11 @@ pub fn Validator.judge(edit self, block: Block) -> Report {
 
   claim if result.verdict is not :failed { result.mistakes.size == block.mistakes.size }
 
+  // A line that's wrong by itself is blamed by its own number.
+  claim every at, line in block.lines {
+    is_correct_line(line, block.lines[..at]) or is_blamed(line.number, result.mistakes)
+  }
+
   // The mistakes of layout are all passed on, and every other is at one of the sentence's lines.
   claim every mistake in block.mistakes { result.mistakes.has(mistake) }
   claim every mistake in result.mistakes {
@@ -109,6 +115,12 @@ pub fn Validator.judge(edit self, block: Block) -> Report {
 
   var mistakes = List<Mistake>()
   draft = read_draft(block.lines, edit mistakes)
+  spec of_lines = mistakes
+  prove mistakes[0..] == of_lines
+  prove every at, line in block.lines {
+    is_correct_line(line, block.lines[..at]) or is_blamed(line.number, of_lines)
+  }
+
   name = draft.required_comment("sent_id", edit mistakes)
   if name is some(comment) and @register(comment) is some(message) {
     mistakes.push(Mistake { line: comment.line, message })
@@ -124,9 +136,11 @@ pub fn Validator.judge(edit self, block: Block) -> Report {
   }
 
   prove every mistake in mistakes { numbers_of(block.lines).has(mistake.line) }
+  prove of_lines.is_prefix_of(mistakes)
   spec own = mistakes
   mistakes.extend(block.mistakes)
   mistakes.sort_by(mistake => mistake.line)
-  prove if own.first() is some(mistake) { mistakes.has(mistake) }
+  prove every mistake in own { mistakes.has(mistake) }
+  prove every mistake in of_lines { is_blamed(mistake.line, mistakes) }
   Report { verdict, mistakes }
 }
