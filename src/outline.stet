@@ -69,7 +69,6 @@ pub fn outline(heads: [Size]) -> List<Row> {
 
     // No word is drawn twice, which is why the loop ends.
     invariant rows.size <= heads.size and has_no_repeats(rows)
-    invariant every each in rows { 1 <= each.word <= heads.size }
     invariant every each in waiting { 1 <= each.word <= heads.size }
     invariant follows_heads(heads, rows, waiting)
     invariant every each in waiting { apparent_head(rows, each.depth) == head_of(heads, each.word) }

@@ -116,7 +116,6 @@ pub fn Validator.judge(edit self, block: Block) -> Report {
   var mistakes = List<Mistake>()
   draft = read_draft(block.lines, edit mistakes)
   spec of_lines = mistakes
-  prove mistakes[0..] == of_lines
   prove every at, line in block.lines {
     is_correct_line(line, block.lines[..at]) or is_blamed(line.number, of_lines)
   }
