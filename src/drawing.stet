@@ -5,15 +5,15 @@ import ./node { Node }
 import ./outline { Row, next_depth, outline }
 import ./sentence { Sentence }
 
-fn label_of(word: Node, note: Str) -> Text {
-  printable("{word.id} {word.form} ({word.upos}, {word.relation}){note}")
+fn label_of(number: Size, word: Node, note: Str) -> Text {
+  printable("{number} {word.form} ({word.upos}, {word.relation}){note}")
 }
 
 // One label for each word, in order. A word inside a range also shows the token that it's part of.
 fn word_labels(nodes: [Node]) -> List<Text> {
   claim result.size == words_of(nodes).size
   claim every at, word in words_of(nodes) {
-    any note: Text { result[at] == label_of(word, note) }
+    word.id is :word(number) and any note: Text { result[at] == label_of(number, word, note) }
   }
 
   claim every label in result { is_harmless(label) }
@@ -23,7 +23,7 @@ fn word_labels(nodes: [Node]) -> List<Text> {
     match node.id {
       :word(number) => {
         note = if number <= range_end { range_note[..] } else { "" }
-        labels.push(label_of(node, note))
+        labels.push(label_of(number, node, note))
       }
       :range(_, last) => {
         range_end = last
