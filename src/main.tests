@@ -187,6 +187,24 @@ test "other comments among the words, and IDs that just restart, fail their sent
   })
 }
 
+test "a byte-order mark where two files were joined fails neither sentence" with scenarios {
+  marked = "the line starts with a byte-order mark (were two files joined?)"
+  with_tool(() => {
+    expect_report(
+      "{hi}\n\u{feff}{yo}",
+      hi_tree + yo_tree,
+      ["5: {marked}"],
+      "2 of 2 sentences passed, 1 mistake",
+    )
+    expect_report(
+      "{hi}\u{feff}{yo}",
+      hi_tree + yo_tree,
+      ["4: {missing_blank}", "4: {marked}"],
+      "2 of 2 sentences passed, 2 mistakes",
+    )
+  })
+}
+
 test "control codes in a file don't reach the terminal" with scenarios {
   input = tabbed("""
     # sent_id = \u{7}
