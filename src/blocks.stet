@@ -77,24 +77,25 @@ spec fn one_if(condition: Bool) -> Int {
   if condition { 1 } else { 0 }
 }
 
-// A line without any byte-order mark or CR that's a mistake of layout.
-spec fn content_of(raw: [u8], number: Int) -> [u8] {
-  unmarked = if number == 1 { raw.strip_prefix("\u{feff}") else raw } else { raw }
-  unmarked.strip_suffix("\r") else unmarked
+// A line without the byte-order marks at its start or a CR at its end, which are mistakes of
+// layout.
+spec fn content_of(raw: [u8]) -> [u8] {
+  if raw.strip_prefix("\u{feff}") is some(rest) { return content_of(rest) }
+
+  raw.strip_suffix("\r") else raw
 }
 
 // This is none if the line is blank.
 spec fn line_of(raw: [u8], number: Int) -> Line? {
-  bytes = content_of(raw, number)
+  bytes = content_of(raw)
   if bytes.trim().is_empty() { none } else { Line { number, bytes } }
 }
 
 // How many mistakes of layout the next line has: a byte-order mark, the file's first CR LF, and
 // being a blank line that ends no sentence or isn't empty.
 spec fn Splitter.faults_in(self, raw: [u8]) -> Int {
-  number = @line_number + 1
-  content = content_of(raw, number)
-  one_if(number == 1 and raw.starts_with("\u{feff}"))
+  content = content_of(raw)
+  one_if(raw.starts_with("\u{feff}"))
     + one_if(raw.ends_with("\r") and not @has_seen_crlf)
     + one_if(content.trim().is_empty() and (@block.lines.is_empty() or not content.is_empty()))
 }

@@ -73,3 +73,14 @@ pub fn files_of(rows: [Row]) -> Files {
 
   files
 }
+
+// Puts a byte-order mark at the start of each of these lines, as many times as it's listed.
+pub fn with_marks(file: [u8], marked_lines: [Int]) -> List<u8> {
+  var lines = List<List<u8>>()
+  for line in file.split('\n') {
+    number = lines.size + 1
+    lines.push(concat(["\u{feff}".repeat(marked_lines.count(marked => marked == number)), line]))
+  }
+
+  lines.join("\n")
+}

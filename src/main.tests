@@ -325,6 +325,28 @@ test "a missing blank line adds one mistake, and changes nothing else" (pieces: 
   })
 }
 
+test "byte-order marks that start any lines add one mistake a line, and change nothing else" (
+  pieces: List<joins.Piece>,
+  choices: List<u8>,
+) with scenarios {
+  plain = joins.files_of(joins.rows_of(pieces + [:sentence])).joined
+  line_count = plain.count(byte => byte == '\n')
+  marked_lines = choices.map(choice => Int(choice) % line_count + 1)
+  with_tool(() => {
+    with_marks = run_command("", input: joins.with_marks(plain, marked_lines))
+    without = run_command("", input: plain)
+    expect with_marks.stdout == without.stdout
+
+    mistakes = mistakes_in(with_marks.stderr, line => line)
+    expect mistakes.filter(mistake => is_about_mark(mistake.1)).map(mistake => mistake.0)
+      == Set.of(marked_lines).keys().sorted()
+    expect mistakes.filter(mistake => not is_about_mark(mistake.1))
+      == mistakes_in(without.stderr, line => line)
+  })
+}
+
+fn is_about_mark(message: Str) -> Bool { message.contains("byte-order mark") }
+
 test "a file with one byte changed, or cut short, still gets a verdict" (
   position: u16,
   new_byte: u8?,
