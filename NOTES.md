@@ -1,9 +1,7 @@
 # Notes
 
 ## Open questions
-- **Should a comment count as one if a byte-order mark precedes it, in the middle of a file?** It
-  doesn't today. So if two files are joined with no blank line, and the second starts with that mark,
-  its first line is an unreadable line of the sentence before, and that sentence fails.
+None.
 
 ## Rules that must always hold
 1. A sentence passes only if its written tokens reproduce its text comment exactly. A range supplies
@@ -31,6 +29,8 @@
   fails its sentence.
 - In finding a missing blank line, a line with no tab has no ID, and one with a well-formed ID counts
   whatever else is wrong with it. The mistake is printed between those of the two sentences.
+- Byte-order marks at the start of any line, as where files were joined, are one mistake at that line,
+  which is then read without them. Anywhere else, U+FEFF is an ordinary character.
 - CR LF is reported once per file, at the first line that has it.
 - A file with no lines is valid, and has no sentences.
 - The text starts after the `=` and at most one space. Any other space, even at its end, counts.

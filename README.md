@@ -38,7 +38,8 @@ option.
 A word inside a range shows its written token in brackets. Empty nodes aren't drawn.
 
 ## What it checks
-- **Layout:** UTF-8 in NFC, LF line ends, no byte-order mark, and one blank line after each sentence.
+- **Layout:** UTF-8 in NFC, LF line ends, no byte-order mark at the start of any line, and one blank
+  line after each sentence.
 - **Comments:** they come first, with one `# sent_id` that's unique in the file, and one `# text`.
 - **Columns:** ten, none empty, with spaces only inside FORM, LEMMA and MISC. UPOS and DEPREL are
   universal labels, and FEATS is well formed and sorted. A range has only a FORM, MISC and perhaps

@@ -77,13 +77,14 @@ spec fn one_if(condition: Bool) -> Int {
   if condition { 1 } else { 0 }
 }
 
-// A line without the byte-order marks at its start or a CR at its end, which are mistakes of
-// layout.
-spec fn content_of(raw: [u8]) -> [u8] {
-  if raw.strip_prefix("\u{feff}") is some(rest) { return content_of(rest) }
+spec fn unmarked(raw: [u8]) -> [u8] {
+  claim result.size <= raw.size
 
-  raw.strip_suffix("\r") else raw
+  if raw.strip_prefix("\u{feff}") is some(rest) { unmarked(rest) } else { raw }
 }
+
+// A line without its mistakes of layout: the byte-order marks at its start, and a CR at its end.
+spec fn content_of(raw: [u8]) -> [u8] { unmarked(raw).strip_suffix("\r") else unmarked(raw) }
 
 // This is none if the line is blank.
 spec fn line_of(raw: [u8], number: Int) -> Line? {
@@ -154,6 +155,23 @@ fn Splitter.keep(edit self, take line: Line) -> Block? {
   ended
 }
 
+// Joining files leaves a byte-order mark wherever one began, and several after any that were empty.
+fn without_marks(raw: [u8]) -> [u8] {
+  claim result == unmarked(raw)
+  claim (result.size < raw.size) == raw.starts_with("\u{feff}")
+  claim result.ends_with("\r") == raw.ends_with("\r")
+
+  var bytes = raw
+  while bytes.strip_prefix("\u{feff}") is some(rest) {
+    invariant unmarked(bytes) == unmarked(raw)
+    invariant bytes.ends_with("\r") == raw.ends_with("\r")
+
+    bytes = rest
+  }
+
+  bytes
+}
+
 // Takes the next line, without its LF, and returns the block that it shows to have ended, if any.
 pub fn Splitter.add(edit self, raw: [u8]) -> Block? {
   // Each line that isn't blank is handed on or still held: once, in order and with its own number.
@@ -185,10 +203,15 @@ pub fn Splitter.add(edit self, raw: [u8]) -> Block? {
   }
 
   @line_number += 1
-  var bytes = raw
-  if @line_number == 1 and bytes.strip_prefix("\u{feff}") is some(rest) {
-    @report("the file starts with a byte-order mark")
-    bytes = rest
+  var bytes = without_marks(raw)
+  if bytes.size < raw.size {
+    @report(
+      if @line_number == 1 {
+        "the file starts with a byte-order mark"
+      } else {
+        "the line starts with a byte-order mark (were two files joined?)"
+      }
+    )
   }
 
   if bytes.strip_suffix("\r") is some(rest) {

@@ -22,9 +22,10 @@ test "a line of spaces is a mistake, but still ends its sentence" {
     == ["1=a; 2: the blank line after a sentence must not hold spaces or tabs", "3=b"]
 }
 
-test "a byte-order mark is reported and dropped, only at the start" {
-  expect split(["\u{feff}a", "\u{feff}b", ""])
-    == ["1=a; 2=\u{feff}b; 1: the file starts with a byte-order mark"]
+test "byte-order marks are reported and dropped, only at the start of a line" {
+  joined = "the line starts with a byte-order mark (were two files joined?)"
+  expect split(["\u{feff}a", "\u{feff}\u{feff}b", "c\u{feff}", ""])
+    == ["1=a; 2=b; 3=c\u{feff}; 1: the file starts with a byte-order mark; 2: {joined}"]
 }
 
 test "CR LF is reported once" {
