@@ -33,3 +33,11 @@ fn draw_within(memory: Int, sentence: Sentence) -> Int {
 test "a range's token isn't held once for each of its words" {
   expect draw_within(1 << 20, one_range("a".repeat(8000), 1000, _ => 1)) == 1002
 }
+
+// A drawing can be as large as the square of its sentence, by its indents or by its ranges.
+test "drawing any shape of tree takes memory in proportion to the sentence" {
+  (token_size, size) = each((1, 1500), (3000, 1500), (30_000, 100))
+  branching = each(1, 2, 1500)
+  sentence = one_range("a".repeat(token_size), size, word => (word - 2) / branching + 1)
+  expect draw_within(20 * token_size + 500 * size + 100_000, sentence) == size + 2
+}
