@@ -5,35 +5,40 @@ import ./node { Node }
 import ./outline { Row, next_depth, outline }
 import ./sentence { Sentence }
 
-fn label_of(number: Size, word: Node, note: Str) -> Text {
-  printable("{number} {word.form} ({word.upos}, {word.relation}){note}")
+// A word, and the range that it's inside, if any.
+data Entry { number: Size, word: read Node, range: read Node? }
+
+// A word inside a range also shows the token that it's part of.
+fn Entry.label(self) -> Text {
+  claim is_harmless(result)
+
+  note = if @range is some(range) { " [{range.id} {range.form}]" } else { "" }
+  printable("{@number} {@word.form} ({@word.upos}, {@word.relation}){note}")
 }
 
-// One label for each word, in order. A word inside a range also shows the token that it's part of.
-fn word_labels(nodes: [Node]) -> List<Text> {
+// One entry for each word, in order.
+fn word_entries(nodes: [Node]) -> List<Entry> {
   claim result.size == words_of(nodes).size
   claim every at, word in words_of(nodes) {
-    word.id is :word(number) and any note: Text { result[at] == label_of(number, word, note) }
+    result[at].word == word and word.id == :word(result[at].number)
   }
 
-  claim every label in result { is_harmless(label) }
-
-  var labels = List<Text>(), range_end = 0, range_note = ""
+  var entries = List<Entry>(), range_end = 0, latest_range: read Node? = none
   for node in nodes {
     match node.id {
       :word(number) => {
-        note = if number <= range_end { range_note[..] } else { "" }
-        labels.push(label_of(number, node, note))
+        range = if number <= range_end { latest_range } else { none }
+        entries.push(Entry { number, word: node, range })
       }
       :range(_, last) => {
         range_end = last
-        range_note = " [{node.id} {node.form}]"
+        latest_range = node
       }
       :empty(_, _) => {}
     }
   }
 
-  labels
+  entries
 }
 
 spec fn is_one_level(piece: Str) -> Bool { piece == "    " or piece == "│   " }
@@ -62,10 +67,11 @@ fn dependent_line(indents: [Str], row: Row, label: Str) -> Text {
   "{indent}{branch}{label}"
 }
 
-// Passes on one line at a time, since a deep tree's drawing is much larger than its sentence.
+// Makes one line at a time, since a deep tree or a long range is drawn much larger than it's
+// written.
 pub fn draw(name: Str, sentence: Sentence, print: fn(Str)) {
   print(printable("# {name}: {sentence.text}"))
-  labels = word_labels(sentence.nodes)
+  entries = word_entries(sentence.nodes)
 
   // What each ancestor below the root adds to the indent: a bar, until its last sibling is drawn.
   var indents = List<Str>()
@@ -75,7 +81,7 @@ pub fn draw(name: Str, sentence: Sentence, print: fn(Str)) {
     invariant indents.size + 1 >= next_depth(rows[..at])
       and every piece in indents { is_one_level(piece) }
 
-    label = labels[row.word - 1]
+    label = entries[row.word - 1].label()
     if row.depth == 0 {
       print(label)
       continue
