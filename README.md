@@ -63,13 +63,13 @@ or after the words fails its sentence, and IDs that restart with no comment betw
 
 ## What's proved, and what's tested
 **Splitting a file.** Proved, for each line that's read:
-- No line that isn't blank is lost, repeated or moved, and each keeps its true number.
-- A line that isn't blank ends a sentence exactly where the rule for a missing blank line says.
+- No line that isn't blank is lost, repeated or moved, and each keeps its true number, from 1.
+- A blank line ends its sentence. Any other ends one exactly where the rule for a missing blank line
+  says.
 - A line gets as many mistakes of layout as it has, and a missing blank line adds exactly one, at
-  its comment. None is lost.
+  its comment. None is lost, and where a blank line is missing, each goes with its own sentence.
 
-Only tested: that a blank line ends its sentence, that each mistake of layout is printed beside the
-right sentence, and that over a whole file a missing blank line changes nothing else.
+Only tested: that over a whole file a missing blank line changes nothing else.
 
 **Judging a sentence.** Proved, from the bytes of its lines:
 - It passes if and only if its lines are UTF-8 in NFC with no CR inside, and it meets every rule

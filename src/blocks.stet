@@ -47,6 +47,9 @@ fn Block.split_off(edit self, at: Int) -> Block {
     count_at(line, @mistakes) + count_at(line, result.mistakes) == count_at(line, old @mistakes)
   }
 
+  claim every mistake in @mistakes { mistake.line < result.lines[0].number }
+  claim every mistake in result.mistakes { mistake.line >= result.lines[0].number }
+
   first_line = @lines[at].number
   mistakes = @mistakes.filter(mistake => mistake.line >= first_line)
   @mistakes.retain(mistake => mistake.line < first_line)
@@ -101,7 +104,12 @@ spec fn Splitter.faults_in(self, raw: [u8]) -> Int {
     + one_if(content.trim().is_empty() and (@block.lines.is_empty() or not content.is_empty()))
 }
 
-pub fn Splitter.new() -> Splitter { Splitter {} }
+pub fn Splitter.new() -> Splitter {
+  claim result.line_number == 0 and not result.has_seen_crlf
+  claim result.block.lines.is_empty() and result.block.mistakes.is_empty()
+
+  Splitter {}
+}
 
 fn Splitter.report(edit self, message: Str) {
   @block.mistakes.push(Mistake { line: @line_number, message })
@@ -192,6 +200,9 @@ pub fn Splitter.add(edit self, raw: [u8]) -> Block? {
     }
   }
 
+  // A blank line always ends it.
+  claim if line_of(raw, @line_number) is none { result is not none and @block.lines.is_empty() }
+
   // No mistake is lost. The line adds its own, and one more at the comment if it splits a block.
   claim if @block.lines.is_empty() { @block.mistakes.is_empty() }
   claim @has_seen_crlf == (old @has_seen_crlf or raw.ends_with("\r"))
@@ -200,6 +211,16 @@ pub fn Splitter.add(edit self, raw: [u8]) -> Block? {
       == count_at(line, old @block.mistakes)
         + (if line == @line_number { (old self).faults_in(raw) } else { 0 })
         + one_if(result is not none and @block.lines.first()?.number == line)
+  }
+
+  // At such a split, each mistake goes with its own line, and the missing line's with the first
+  // block.
+  claim if result is some(ended) and @block.lines.first() is some(first) {
+    (every mistake in @block.mistakes { mistake.line >= first.number }) and every line: Int {
+      if line >= first.number {
+        count_at(line, ended.mistakes) == one_if(line == first.number)
+      }
+    }
   }
 
   @line_number += 1
