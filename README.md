@@ -90,9 +90,11 @@ its tree, its sent_id or a missing or repeated comment.
 **Drawing.** Proved:
 - The outline from which a tree is drawn has every word once, and the nearest word above it that's
   indented less is its head.
-- Each word's label is made from that word, and a row is indented by four characters for each level.
+- Each word is paired with its own ID, and with the range that covers it, if any does.
+- A row is indented by four characters for each level.
 
-Only tested: printing each row with its own label, what a label says, and where the bars go.
+Only tested: writing a label from that word, ID and range, printing each row with its own label,
+and where the bars go.
 
 **The whole command.** Proved:
 - No line that it prints has a control character or a mark of direction. The help and the report of

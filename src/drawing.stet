@@ -2,6 +2,7 @@
 import ./heads { words_of }
 import ./mistake { harmless_pieces_join, harmless_texts_join, is_harmless, printable }
 import ./node { Node }
+import ./numbering { is_well_numbered, word_count }
 import ./outline { Row, next_depth, outline }
 import ./sentence { Sentence }
 
@@ -16,15 +17,40 @@ fn Entry.label(self) -> Text {
   printable("{@number} {@word.form} ({@word.upos}, {@word.relation}){note}")
 }
 
+spec fn covers(node: Node, word: Int) -> Bool {
+  node.id is :range(first, last) and first <= word <= last
+}
+
 // One entry for each word, in order.
 fn word_entries(nodes: [Node]) -> List<Entry> {
+  proved require is_well_numbered(nodes)
   claim result.size == words_of(nodes).size
   claim every at, word in words_of(nodes) {
     result[at].word == word and word.id == :word(result[at].number)
   }
 
+  // A word is shown as part of just the token that covers it, if any does.
+  claim every entry in result {
+    match entry.range {
+      some(range) => nodes.has(range) and covers(range, entry.number)
+      none => every node in nodes { not covers(node, entry.number) }
+    }
+  }
+
   var entries = List<Entry>(), range_end = 0, latest_range: read Node? = none
-  for node in nodes {
+  for at, node in nodes {
+    invariant every earlier in nodes[..at] {
+      if earlier.id is :range(_, end) { end <= range_end }
+    }
+
+    invariant match latest_range {
+      some(range) => nodes.has(range)
+        and range.id is :range(first, end)
+        and end == range_end
+        and first <= word_count(nodes[..at]) + 1
+      none => range_end == 0
+    }
+
     match node.id {
       :word(number) => {
         range = if number <= range_end { latest_range } else { none }
