@@ -8,7 +8,7 @@ draws the valid sentences as trees.
 
 Trees go to standard output, and `-q` leaves them out. Mistakes and a summary go to standard error.
 It exits with 0 if there are no mistakes, 1 if there are, and 2 for an unreadable file or a wrong
-option.
+option. If the trees can't be written, it exits with 101, or with 141 if their pipe was closed.
 
     $ tmp/main examples/valid.conllu
     # es-1: Vengo del mar azul.

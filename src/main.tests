@@ -39,6 +39,23 @@ test "an unreadable file exits with 2, and the others are still checked" with sc
   })
 }
 
+test "an unreadable file's exit code outranks a mistake's" with scenarios {
+  with_tool(() => {
+    expect run_command(each("gone bad", "bad gone")).exit_code == 2
+  })
+}
+
+test "a sentence that ends with its file is still judged" with scenarios {
+  unended = "<stdin>:3: the last sentence must be followed by a blank line"
+  with_tool(() => {
+    expect run_command("- good", input: good.trim_suffix(each("\n", "\n\n"))) == CommandResult {
+      exit_code: 1,
+      stdout: good_tree + good_tree,
+      stderr: "{unended}\n2 of 2 sentences passed, 1 mistake\n",
+    }
+  })
+}
+
 test "help and wrong options" with scenarios {
   with_tool(() => {
     expect run_command("--help").stdout.contains("usage: conllu")

@@ -29,5 +29,9 @@ expect_text err '<stdin>:5: extra blank line'
 expect_exit 2 "$PROGRAM" missing
 expect_text err 'no such file or folder'
 
+# Trees that can't be written must not look like a success.
+expect_exit 101 sh -c '"$0" good > /dev/full' "$PROGRAM"
+expect_text err "couldn't write its standard output"
+
 expect_exit 0 "$PROGRAM" --help
 expect_text out usage
