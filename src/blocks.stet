@@ -170,12 +170,7 @@ fn without_marks(raw: [u8]) -> [u8] {
   claim result.ends_with("\r") == raw.ends_with("\r")
 
   var bytes = raw
-  while bytes.strip_prefix("\u{feff}") is some(rest) {
-    invariant unmarked(bytes) == unmarked(raw)
-    invariant bytes.ends_with("\r") == raw.ends_with("\r")
-
-    bytes = rest
-  }
+  while bytes.strip_prefix("\u{feff}") is some(rest) { bytes = rest }
 
   bytes
 }
