@@ -1,7 +1,11 @@
 # Notes
 
 ## Open questions
-None.
+- **Should a no-break space, or two spaces, be allowed between tokens?** Today the sentence fails, as
+  SPEC.md's "exactly" asks, even if `SpacesAfter` records the spacing. Honoring `SpacesAfter` would
+  let such treebanks pass.
+- **Should `SpaceAfter=No` on a word inside a range, or on an empty node, be a mistake?** Today it's
+  ignored, since it can't affect the text. Reporting it would fail sentences that pass now.
 
 ## Rules that must always hold
 1. A sentence passes only if its written tokens reproduce its text comment exactly. A range supplies
@@ -39,7 +43,8 @@ None.
   left over. A missing root is reported at word 1, and a cycle once, at one of its words.
 - Checks that would only echo an earlier mistake are skipped. After a line that can't be read, that's
   missing comments, the IDs, the text and the tree. After the first ID that's out of order, it's the
-  other IDs, the text and the tree. After a HEAD that isn't a number, it's the tree.
+  other IDs, the text and the tree. After a HEAD that isn't a number, it's the tree. In a sentence
+  with no words, it's a missing or repeated text comment, the IDs, the text and the tree.
 - A sent_id can't be empty or contain whitespace, and counts as used even if its sentence fails.
 - Control and direction characters are printed as in `<U+001B>`. Messages do the same for invisible
   characters and unusual spaces.

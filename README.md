@@ -84,8 +84,8 @@ Only tested: that over a whole file a missing blank line changes nothing else.
   own number, and those checks blame no other. The check of IDs picks the first that's out of place.
 
 These take the meaning of whitespace and NFC from Stet's libraries. Only tested: the two lists of
-universal labels, the wording of mistakes, and which of a sentence's lines is blamed for its text,
-its tree, its sent_id or a missing or repeated comment.
+universal labels, the order of the ten columns, the wording of mistakes, and which of a sentence's
+lines is blamed for its text, its tree, its sent_id or a missing or repeated comment.
 
 **Drawing.** Proved:
 - The outline from which a tree is drawn has every word once, and the nearest word above it that's
