@@ -1,11 +1,9 @@
 # Notes
 
 ## Open questions
-- **Should a no-break space, or two spaces, be allowed between tokens?** Today the sentence fails, as
-  SPEC.md's "exactly" asks, even if `SpacesAfter` records the spacing. Honoring `SpacesAfter` would
-  let such treebanks pass.
-- **Should `SpaceAfter=No` on a word inside a range, or on an empty node, be a mistake?** Today it's
-  ignored, since it can't affect the text. Reporting it would fail sentences that pass now.
+- **Should `--fix` keep OUT as it was if the trees can't be printed?** Today OUT is saved before it's
+  checked, so it stays mended when the run then exits with 101, or with 141 as in `| head`. Counting
+  those among the failures of rule 12 would let quitting a pager throw away mends that were reported.
 
 ## Rules that must always hold
 1. A sentence passes only if its written tokens reproduce its text comment exactly. A range supplies
@@ -20,6 +18,12 @@
 8. Where a missing blank line is found, I get the trees and mistakes that I'd get with the line there,
    apart from line numbers, plus that one mistake.
 9. No line is lost or judged in two sentences, and each mistake has its true line number.
+10. Mending never changes my analysis. No line that isn't blank is lost, added or moved, and every word
+    keeps the same word as its head. Comments, forms, lemmas, tags, relations, features and the other
+    MISC items say what they said.
+11. After `--fix`, a correct sentence still passes, with its lines unchanged apart from layout. Mending
+    OUT again changes nothing.
+12. OUT is written whole or not at all. After any failure, a file that was there is as it was.
 
 ## Other rules
 - "The core format" in SPEC.md is CoNLL-U in Universal Dependencies v2.
@@ -38,7 +42,8 @@
 - CR LF is reported once per file, at the first line that has it.
 - A file with no lines is valid, and has no sentences.
 - The text starts after the `=` and at most one space. Any other space, even at its end, counts.
-- `SpacesAfter` and the other items of MISC have no effect on the text.
+- `SpacesAfter` and the other items of MISC have no effect on the text, so a no-break space or two
+  spaces between tokens fail the sentence.
 - A mistake in the text is reported at the first token that differs, or at the comment if text is
   left over. A missing root is reported at word 1, and a cycle once, at one of its words.
 - Checks that would only echo an earlier mistake are skipped. After a line that can't be read, that's
@@ -49,3 +54,12 @@
 - Control and direction characters are printed as in `<U+001B>`. Messages do the same for invisible
   characters and unusual spaces.
 - An unreadable file doesn't stop the others from being checked, and its exit code 2 outranks 1.
+- `--fix` always mends layout. It mends IDs, FEATS and spacing only in a sentence that then passes, so
+  never in one whose sent_id was already used.
+- A sentence isn't renumbered if it has a malformed ID, such as `0` or `2a`, or a DEPS item with no colon.
+- In sorting DEPS, a head of 0 comes first, and a range comes right before its first word.
+- In mending spacing, an empty MISC has no items, and one that's left empty becomes `_`.
+- The mends are reported once OUT is saved, before its mistakes, with OUT's line numbers. If the input
+  can't be read or OUT can't be written, that one message is all that's printed.
+- OUT can't be a pipe or a terminal, which can't be written whole or not at all. `/dev/null` is
+  allowed, and shows what a run would do. If OUT is a symbolic link, the file behind it is replaced.
