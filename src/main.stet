@@ -1,13 +1,15 @@
 // conllu [-q] [FILE...]
+// conllu [-q] --fix OUT [FILE]
 //
 // Reads each file a sentence at a time, draws its valid sentences on standard output, and reports
-// its mistakes on standard error.
+// its mistakes on standard error. With --fix, it first saves a mended copy, and checks that.
 must only panic explicitly
 
 import cli
 import io
 import ./blocks { Block, Splitter }
 import ./drawing { draw }
+import ./mended_file { MendedFile }
 import ./mistake { is_harmless, printable }
 import ./validator { Report, Validator }
 
@@ -22,9 +24,10 @@ claim never uses Log except [io.print_error, cli.read, cli.report]
 data Options {
   files: List<cli.FileOrDash>,  // the files to check (standard input if there are none, or for -)
   quiet: Bool,                  // don't draw the trees
-}
+  fix: cli.File?,               // write a mended copy of one input to OUT, and check that
+} where fix is none or files.size <= 1, "--fix takes just one input"
 
-Options is cli.Cli { files as "FILE", quiet as "-q --quiet" }
+Options is cli.Cli { files as "FILE", quiet as "-q --quiet", fix as "--fix OUT" }
 
 // What has been found so far, in all the files.
 type Tally { passed: Size = 0, failed: Size = 0, mistakes: Size = 0, unreadable_files: Int = 0 }
@@ -64,19 +67,35 @@ fn for_each_block(path: Path?, handle: fn(Block)) {
   if splitter.finish() is some(block) { handle(block) }
 }
 
+fn show(report: Report, name: Str, is_quiet: Bool, edit tally: Tally) {
+  tally.add(report)
+  for mistake in report.mistakes { tell("{name}:{mistake.line}: {mistake.message}") }
+  if not is_quiet and report.verdict is :passed(sentence_name, sentence) {
+    draw(sentence_name, sentence, line => Console.print(line))
+  }
+}
+
 fn check_file(path: Path?, name: Str, is_quiet: Bool, edit tally: Tally) {
   var validator = Validator()
-  for_each_block(path, block => {
-    report = validator.judge(block)
-    tally.add(report)
-    for mistake in report.mistakes { tell("{name}:{mistake.line}: {mistake.message}") }
-    if not is_quiet and report.verdict is :passed(sentence_name, sentence) {
-      draw(sentence_name, sentence, line => Console.print(line))
-    }
-  }) catch e {
+  for_each_block(path, block => show(validator.judge(block), name, is_quiet, edit tally)) catch e {
     tell("conllu: {e}")
     tally.unreadable_files += 1
   }
+}
+
+fn fix_file(input: Path?, out: cli.File, is_quiet: Bool, edit tally: Tally) {
+  var mended = MendedFile()
+  for_each_block(input, block => mended.add(block))
+
+  // Unlike `save`, this refuses a terminal or a pipe, where it couldn't be whole or not at all.
+  io.save_with(out.path(), add => add(mended.bytes))
+
+  name = out.text()
+  if mended.has_new_layout { tell("{name}: mended layout") }
+
+  // OUT isn't read back, since that could fail when it has already been replaced.
+  var validator = Validator()
+  mended.for_each_block(block => show(validator.judge(block), name, is_quiet, edit tally))
 }
 
 const stdin_name = "<stdin>"
@@ -84,10 +103,17 @@ const stdin_name = "<stdin>"
 fn main() -> u8 {
   options = cli.read<Options>("conllu") catch e { return cli.report(e) }
   var tally = Tally {}
-  if options.files.is_empty() { check_file(none, stdin_name, options.quiet, edit tally) }
-  for file in options.files {
-    name = file.file()?.text() else stdin_name
-    check_file(file.path(), name, options.quiet, edit tally)
+  if options.fix is some(out) {
+    fix_file(options.files.first()?.path(), out, options.quiet, edit tally) catch e {
+      tell("conllu: {e}")
+      return 2
+    }
+  } else {
+    if options.files.is_empty() { check_file(none, stdin_name, options.quiet, edit tally) }
+    for file in options.files {
+      name = file.file()?.text() else stdin_name
+      check_file(file.path(), name, options.quiet, edit tally)
+    }
   }
 
   tell(tally.summary())

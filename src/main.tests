@@ -1,5 +1,8 @@
 // These tests run the real main on a simulated machine.
-import server/scenarios { CommandResult, run_command, start_command }
+import server/scenarios {
+  CommandResult, check_all_or_nothing, check_concurrent, main_host, read_file, read_file_bytes,
+  run_command, start_command, write_file,
+}
 import ./joins
 import ./model
 import ./samples { tabbed }
@@ -377,5 +380,108 @@ test "a file with one byte changed, or cut short, still gets a verdict" (
     expect (result.stdout + result.stderr).chars.all(
       char => char == '\n' or not char.is_unsafe_to_print()
     )
+  })
+}
+
+const one_passed = "1 of 1 sentence passed, 0 mistakes\n"
+
+test "--fix copies a correct file, whether it's named or piped" with scenarios {
+  with_tool(() => {
+    expect run_command("--fix out {each("good", "", "-")}", input: good)
+      == CommandResult { stdout: good_tree, stderr: one_passed }
+    expect read_file("out") == good
+  })
+}
+
+test "--fix mends each mistake of layout, and says so once" with scenarios {
+  input: Text = each(
+    "\u{feff}\u{feff}{good}",
+    good.replace("\n1", "\n\u{feff}1"),
+    good.replace("\n", "\r\n"),
+    good.replace("\n", "\r\r\r\n"),
+    good.replace("\n\n", "\n \t\n"),
+    good.replace("\n\n", "\n\r"),
+    good.replace("\n\n", "\n"),
+    good.replace("\n\n", ""),
+    "\n\n{good}\n",
+  )
+  with_tool(() => {
+    write_file("in", input)
+    expect run_command("-q --fix in in")
+      == CommandResult { stderr: "in: mended layout\n{one_passed}" }
+    expect read_file("in") == good
+  })
+}
+
+test "--fix makes an empty file of one with no sentences" with scenarios {
+  with_tool(() => {
+    summary = "0 of 0 sentences passed, 0 mistakes\n"
+    expect run_command("--fix out") == CommandResult { stderr: summary }
+    expect run_command("--fix bad bad") == CommandResult { stderr: "bad: mended layout\n{summary}" }
+    expect read_file("out") == "" and read_file("bad") == ""
+  })
+}
+
+test "--fix copies a failing sentence's bytes, and reports it by OUT's lines" with scenarios {
+  damaged = concat(["# a\r\u{feff} ", [0xff], " "])
+  with_tool(() => {
+    expect run_command("--fix out", input: concat([
+      "\n\n",
+      tabbed(hi),
+      damaged,
+      "\r\n",
+      tabbed(yo),
+    ]))
+      == CommandResult {
+        exit_code: 1,
+        stdout: hi_tree,
+        stderr: "out: mended layout\nout:5: the line isn't valid UTF-8\n1 of 2 sentences passed, 1 mistake\n",
+      }
+
+    expect read_file_bytes("out") == concat([tabbed(hi), "\n", damaged, "\n", tabbed(yo), "\n"])
+  })
+}
+
+test "--fix with two inputs, or with - as OUT, is a wrong option" with scenarios {
+  with_tool(() => {
+    result =
+      run_command(each("--fix out good bad", "--fix out - -", "--fix - good", "--fix=- good"))
+    expect result.exit_code == 2 and result.stdout == "" and result.stderr.contains("--fix")
+    expect read_file("out") is none and read_file("-") is none
+  })
+}
+
+test "--fix leaves OUT alone if the input can't be read" with scenarios {
+  with_tool(() => {
+    expect run_command("--fix {each("good", "out")} gone")
+      == CommandResult { exit_code: 2, stderr: "conllu: \"gone\": no such file or folder\n" }
+    expect read_file("good") == good and read_file("out") is none
+  })
+}
+
+test "--fix reports no mends if OUT can't be written" with scenarios {
+  with_tool(() => {
+    expect run_command("--fix gone/out bad")
+      == CommandResult { exit_code: 2, stderr: "conllu: \"gone/out\": no such file or folder\n" }
+
+    main_host().edit_disk(disk => disk.free_bytes = 10)
+    result = run_command("--fix bad", input: "\n{good}")
+    expect result.exit_code == 2 and result.stdout == "" and result.stderr.lines().size == 1
+    expect read_file("bad") == bad
+  })
+}
+
+test "--fix writes OUT whole or not at all, whatever fails" with scenarios {
+  with_tool(() => {
+    write_file("in", tabbed(hi + yo))
+    check_all_or_nothing("--fix {each("in", "good", "out")} in")
+  })
+}
+
+test "two runs of --fix can write one file at the same time" with scenarios {
+  with_tool(() => {
+    write_file("in", tabbed(hi + yo))
+    check_concurrent("--fix in in", "--fix in in")
+    check_concurrent("--fix out in", "--fix out good")
   })
 }
