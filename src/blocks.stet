@@ -6,7 +6,7 @@ pub data Line { number: Int, bytes: List<u8> }
 
 pub spec fn numbers_of(lines: [Line]) -> [Int] { lines.map(line => line.number) }
 
-fn Line.is_comment(self) -> Bool { @bytes.starts_with("#") }
+pub fn Line.is_comment(self) -> Bool { @bytes.starts_with("#") }
 
 // An ID is what stands before the first tab, whatever is wrong with the rest of the line.
 spec fn has_id(line: Line, id: Id) -> Bool {

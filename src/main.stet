@@ -92,6 +92,9 @@ fn fix_file(input: Path?, out: cli.File, is_quiet: Bool, edit tally: Tally) {
 
   name = out.text()
   if mended.has_new_layout { tell("{name}: mended layout") }
+  for change in mended.changes {
+    tell("{name}:{change.line}: mended {change.mends.map(mend => mend.title).join(", ")}")
+  }
 
   // OUT isn't read back, since that could fail when it has already been replaced.
   var validator = Validator()

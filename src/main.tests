@@ -485,3 +485,26 @@ test "two runs of --fix can write one file at the same time" with scenarios {
     check_concurrent("--fix out in", "--fix out good")
   })
 }
+
+test "--fix reports a mended sentence by its first line in OUT" with scenarios {
+  unsorted = yo.replace("_ _ 0", "_ B=X|A=X 0")
+  with_tool(() => {
+    expect run_command("--fix out", input: tabbed("\n\n{hi}{unsorted}")) == CommandResult {
+      stdout: hi_tree + yo_tree,
+      stderr: "out: mended layout\nout:5: mended FEATS\n2 of 2 sentences passed, 0 mistakes\n",
+    }
+
+    expect read_file("out") == tabbed("{hi}\n{yo.replace("_ _ 0", "_ A=X|B=X 0")}\n")
+  })
+}
+
+test "--fix doesn't mend a sentence whose sent_id was used, even by one that failed"
+    with scenarios {
+  unsorted = hi.replace("_ _ 0", "_ B=X|A=X 0")
+  input = tabbed("{each(hi, hi.replace("root", "dep"))}\n{unsorted}\n")
+  with_tool(() => {
+    result = run_command("--fix out", input: input)
+    expect result.exit_code == 1 and not result.stderr.contains("mended")
+    expect read_file("out") == input
+  })
+}

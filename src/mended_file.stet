@@ -1,23 +1,42 @@
 // Builds the mended copy of a file, a block at a time.
 import ./blocks { Block, Line, Splitter }
+import ./mending { Mend, mend_sentence }
+import ./validator { Validator }
 
-pub type MendedFile { pub readonly bytes: List<u8> = [], pub readonly has_new_layout: Bool = false }
+// The mends that changed the sentence that starts on this line of the copy.
+pub data Change { line: Int, mends: List<Mend> }
 
-pub fn MendedFile.new() -> MendedFile { MendedFile {} }
+pub type MendedFile {
+  pub readonly bytes: List<u8> = [],
+  pub readonly has_new_layout: Bool = false,
+  pub readonly changes: List<Change> = [],
+  line_count: Int = 0,
+  validator: Validator,
+}
+
+pub fn MendedFile.new() -> MendedFile { MendedFile { validator: Validator() } }
 
 // The splitter has dropped one CR, and reported it.
 fn without_crs(line: Line) -> Line { Line { ..line, bytes: line.bytes.trim_end_chars("\r") } }
+
+fn MendedFile.write_line(edit self, bytes: [u8]) {
+  @bytes.extend(bytes)
+  @bytes.push('\n')
+  @line_count += 1
+}
 
 pub fn MendedFile.add(edit self, block: Block) {
   if not block.mistakes.is_empty() { @has_new_layout = true }
   if block.lines.is_empty() { return }
 
-  for line in block.lines.map(without_crs) {
-    @bytes.extend(line.bytes)
-    @bytes.push('\n')
+  mended = mend_sentence(block.lines.map(without_crs), @validator)
+  if not mended.mends.is_empty() {
+    @changes.push(Change { line: @line_count + 1, mends: mended.mends })
   }
 
-  @bytes.push('\n')
+  for line in mended.lines { @write_line(line.bytes) }
+  @write_line("")
+  _ = @validator.judge(Block { lines: mended.lines })  // This uses up its sent_id.
 }
 
 // Splits the copy as any file is split. Its last block ends with a blank line, like the others.

@@ -21,17 +21,17 @@ pub spec fn lines_of(nodes: [Node]) -> [Int] { nodes.map(node => node.line) }
 // Only a word needs a HEAD.
 pub spec fn lacks_head(node: Node) -> Bool { node.id is :word(_) and node.head is none }
 
-table Column | title: Str | allows_spaces: Bool {
-  id         | "ID"       | false
-  form       | "FORM"     | true
-  lemma      | "LEMMA"    | true
-  upos       | "UPOS"     | false
-  xpos       | "XPOS"     | false
-  feats      | "FEATS"    | false
-  head       | "HEAD"     | false
-  deprel     | "DEPREL"   | false
-  deps       | "DEPS"     | false
-  misc       | "MISC"     | true
+pub table Column | title: Str | allows_spaces: Bool {
+  id             | "ID"       | false
+  form           | "FORM"     | true
+  lemma          | "LEMMA"    | true
+  upos           | "UPOS"     | false
+  xpos           | "XPOS"     | false
+  feats          | "FEATS"    | false
+  head           | "HEAD"     | false
+  deprel         | "DEPREL"   | false
+  deps           | "DEPS"     | false
+  misc           | "MISC"     | true
 }
 
 spec fn value_in(text: Str, column: Column) -> Str {

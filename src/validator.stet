@@ -143,3 +143,9 @@ pub fn Validator.judge(edit self, block: Block) -> Report {
   prove every mistake in of_lines { is_blamed(mistake.line, mistakes) }
   Report { verdict, mistakes }
 }
+
+// Whether `judge` would pass these lines next. Asking doesn't use up their sent_id.
+pub fn Validator.would_pass(self, lines: [Line]) -> Bool {
+  var alone = Validator()
+  alone.judge(Block { lines }).verdict is :passed(name, _) and not @name_lines.has(name)
+}

@@ -1,0 +1,34 @@
+// Decides which mends a sentence takes.
+import ./blocks { Line }
+import ./feature_order { with_sorted_features }
+import ./validator { Validator }
+
+// They're tried in this order.
+pub table Mend | title: Str {
+  features     | "FEATS"
+}
+
+// A sentence's lines, and the mends that changed them.
+pub data Mended { lines: List<Line>, mends: List<Mend> = [] }
+
+fn Mended.apply(edit self, mend: Mend) {
+  lines = match mend {
+    :features => with_sorted_features(@lines)
+  }
+
+  if lines != @lines {
+    @lines = lines
+    @mends.push(mend)
+  }
+}
+
+// A sentence takes the mends only if it then passes. `validator` has judged the sentences before
+// it.
+pub fn mend_sentence(lines: [Line], validator: Validator) -> Mended {
+  if validator.would_pass(lines) { return Mended { lines } }
+
+  var mended = Mended { lines }
+  for mend in Mend.all { mended.apply(mend) }
+
+  if validator.would_pass(mended.lines) { mended } else { Mended { lines } }
+}

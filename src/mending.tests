@@ -1,0 +1,47 @@
+import ./samples { tabbed }
+
+// Mends a sentence with this text, whose columns are separated by spaces. Gives its nodes' lines in
+// the same form, and then the mends.
+fn mended(text: Str, nodes: Str) -> (Text, List<Mend>) {
+  var lines = List<Line>()
+  for line in tabbed("# sent_id = a\n# text = {text}\n{nodes}").split('\n') {
+    lines.push(Line { number: lines.size + 1, bytes: line.bytes })
+  }
+
+  result = mend_sentence(lines, Validator())
+  expect result.lines[..2] == lines[..2]
+  written = result.lines[2..].map(line => line.bytes.utf8_lossy()).join("\n")
+  (written.replace(" ", "~").replace("\t", " "), result.mends)
+}
+
+fn expect_mends(text: Str, before: Str, after: Str, mends: [Mend]) {
+  expect mended(text, before) == (copy after, copy mends)
+  expect_no_mends(text, after)
+}
+
+fn expect_no_mends(text: Str, nodes: Str) { expect mended(text, nodes) == (copy nodes, []) }
+
+fn with_features(features: Str) -> Text {
+  "1 Go _ X _ {features} 0 root _ B|A\n1.1 x _ _ _ {features} _ _ 1:b|0:a _"
+}
+
+test "features and their values are sorted as the check wants them" {
+  (before, after) = each(
+    ("Number=Plur|Case=Nom,Acc", "Case=Acc,Nom|Number=Plur"),
+    ("NumType=Card|Number=Sing", "Number=Sing|NumType=Card"),
+    ("A1=X|A[b]=X|A=X", "A=X|A1=X|A[b]=X"),
+    ("A=AC,Ab,1", "A=1,Ab,AC"),
+  )
+  expect_mends("Go", with_features(before), with_features(after), [:features])
+}
+
+test "features with more wrong than their order aren't mended" {
+  features = each("B=X|A=X|B=X", "B=X|A=X|B=Y", "Ab=X|AB=X", "A=Y,X,Y", "B=X|A", "B=X|_", "B=X|")
+  expect_no_mends("Go", with_features(features))
+}
+
+test "a sentence that would still fail takes no mends" {
+  expect_no_mends("Go", "1 Go _ X _ B=X|A=X 0 dep _ _")
+  expect_no_mends("Go", "1 Go _ X _ B=X|A=X 0 root _")
+  expect_no_mends("Went", with_features("B=X|A=X"))
+}
