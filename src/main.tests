@@ -508,3 +508,29 @@ test "--fix doesn't mend a sentence whose sent_id was used, even by one that fai
     expect read_file("out") == input
   })
 }
+
+test "--fix mends FEATS and spacing, and OUT then passes" with scenarios {
+  before = """
+    # sent_id = a
+    # text = Dogs bark.
+    1 Dogs dog NOUN _ Number=Plur|Case=Nom,Acc 2 nsubj _ SpaceAfter=No
+    2 bark bark VERB _ _ 0 root _ SpaceAfter=Yes|Gloss=x
+    3 . . PUNCT _ _ 2 punct _ _
+    """
+  after = """
+    # sent_id = a
+    # text = Dogs bark.
+    1 Dogs dog NOUN _ Case=Acc,Nom|Number=Plur 2 nsubj _ _
+    2 bark bark VERB _ _ 0 root _ Gloss=x|SpaceAfter=No
+    3 . . PUNCT _ _ 2 punct _ _
+    """
+  stdout =
+    "# a: Dogs bark.\n2 bark (VERB, root)\n├── 1 Dogs (NOUN, nsubj)\n└── 3 . (PUNCT, punct)\n\n"
+  with_tool(() => {
+    write_file("in", tabbed("{before}\n\n"))
+    expect run_command("--fix out in")
+      == CommandResult { stdout, stderr: "out:1: mended FEATS, spacing\n{one_passed}" }
+    expect read_file("in") == tabbed("{before}\n\n") and read_file("out") == tabbed("{after}\n\n")
+    expect run_command("out") == CommandResult { stdout, stderr: one_passed }
+  })
+}

@@ -1,22 +1,25 @@
 // Decides which mends a sentence takes.
 import ./blocks { Line }
 import ./feature_order { with_sorted_features }
+import ./spacing { respaced }
 import ./validator { Validator }
 
 // They're tried in this order.
 pub table Mend | title: Str {
   features     | "FEATS"
+  spacing      | "spacing"
 }
 
 // A sentence's lines, and the mends that changed them.
 pub data Mended { lines: List<Line>, mends: List<Mend> = [] }
 
 fn Mended.apply(edit self, mend: Mend) {
-  lines = match mend {
+  proposed: List<Line>? = match mend {
     :features => with_sorted_features(@lines)
+    :spacing => respaced(@lines)
   }
 
-  if lines != @lines {
+  if proposed is some(lines) and lines != @lines {
     @lines = lines
     @mends.push(mend)
   }

@@ -45,3 +45,46 @@ test "a sentence that would still fail takes no mends" {
   expect_no_mends("Go", "1 Go _ X _ B=X|A=X 0 root _")
   expect_no_mends("Went", with_features("B=X|A=X"))
 }
+
+fn with_misc(misc: Str) -> Text { "1 a _ X _ _ 0 root _ {misc}\n2 b _ X _ _ 1 dep _ _" }
+
+test "SpaceAfter=No goes last if no space follows" {
+  (before, after) = each(
+    ("_", "SpaceAfter=No"),
+    ("SpaceAfter=Yes|Gloss=x", "Gloss=x|SpaceAfter=No"),
+    ("Z=a~b||SpaceAfter=|SpaceAfter=no|A", "Z=a~b||A|SpaceAfter=No"),
+    (
+      "SpacesAfter=x|SpaceAfter|XSpaceAfter=No",
+      "SpacesAfter=x|SpaceAfter|XSpaceAfter=No|SpaceAfter=No",
+    ),
+  )
+  expect_mends("ab", with_misc(before), with_misc(after), [:spacing])
+}
+
+test "every SpaceAfter item goes if a space follows" {
+  (before, after) = each(
+    ("SpaceAfter=No", "_"),
+    ("SpaceAfter=No|", "_"),
+    ("SpaceAfter=No|Z=1|SpaceAfter=Yes|A=2|SpaceAfter=No", "Z=1|A=2"),
+  )
+  expect_mends("a b", with_misc(before), with_misc(after), [:spacing])
+}
+
+test "only a written token whose spacing is wrong is changed, and never the last" {
+  before = """
+    1 a~a _ X _ _ 0 root _ SpaceAfter=Yes
+    2 b _ X _ _ 1 dep _ SpaceAfter=No|A=1
+    3-4 cd _ _ _ _ _ _ _ _
+    3 c _ X _ _ 1 dep _ SpaceAfter=No
+    4 d _ X _ _ 1 dep _ _
+    4.1 x _ _ _ _ _ _ _ SpaceAfter=No
+    5 e _ X _ _ 1 dep _ SpaceAfter=No
+    """
+  after = before.replace("cd _ _ _ _ _ _ _ _", "cd _ _ _ _ _ _ _ SpaceAfter=No")
+  expect_mends("a a bcde", before, after, [:spacing])
+}
+
+test "a text that differs in more than single spaces isn't mended" {
+  text = each("a  b", "a\u{a0}b", "a\tb", " ab", "ab ", "a", "abc", "ac", "")
+  expect_no_mends(text, with_misc(each("_", "SpaceAfter=No")))
+}

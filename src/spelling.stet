@@ -31,7 +31,7 @@ pub spec fn reproduces(nodes: [Node], text: [u8]) -> Bool {
   joined(nodes.filter(node => is_written(node, nodes))) == text
 }
 
-fn written_tokens(nodes: [Node]) -> List<Node> {
+pub fn written_tokens(nodes: [Node]) -> List<Node> {
   proved require is_well_numbered(nodes)
   claim result == nodes.filter(node => is_written(node, nodes))
 
