@@ -534,3 +534,107 @@ test "--fix mends FEATS and spacing, and OUT then passes" with scenarios {
     expect run_command("out") == CommandResult { stdout, stderr: one_passed }
   })
 }
+
+test "--fix renumbers a sentence in place" with scenarios {
+  before = """
+    # sent_id = b
+    # text = Vengo del gran mar.
+    1 Vengo _ VERB _ _ 0 root 0:root _
+    3-4 del _ _ _ _ _ _ _ _
+    3 de _ ADP _ _ 5 case 5:case _
+    4 el _ DET _ _ 5 det 5:det _
+    99 gran _ ADJ _ _ 5 amod 5:amod _
+    4.2 x _ _ _ _ _ _ 1:dep _
+    5 mar _ NOUN _ _ 1 obl 4.2:obl:de|1:obl _
+    6 . _ PUNCT _ _ 1 punct 1:punct _
+    """
+  after = """
+    # sent_id = b
+    # text = Vengo del gran mar.
+    1 Vengo _ VERB _ _ 0 root 0:root _
+    2-3 del _ _ _ _ _ _ _ _
+    2 de _ ADP _ _ 5 case 5:case _
+    3 el _ DET _ _ 5 det 5:det _
+    4 gran _ ADJ _ _ 5 amod 5:amod _
+    4.1 x _ _ _ _ _ _ 1:dep _
+    5 mar _ NOUN _ _ 1 obl 1:obl|4.1:obl:de SpaceAfter=No
+    6 . _ PUNCT _ _ 1 punct 1:punct _
+    """
+  tree = """
+    # b: Vengo del gran mar.
+    1 Vengo (VERB, root)
+    ├── 5 mar (NOUN, obl)
+    │   ├── 2 de (ADP, case) [2-3 del]
+    │   ├── 3 el (DET, det) [2-3 del]
+    │   └── 4 gran (ADJ, amod)
+    └── 6 . (PUNCT, punct)
+    """
+  with_tool(() => {
+    write_file("t", tabbed("{hi}\n{before}\n\n"))
+    expect run_command("--fix t t") == CommandResult {
+      stdout: "{hi_tree}{tree}\n\n",
+      stderr: "t:5: mended IDs, spacing\n2 of 2 sentences passed, 0 mistakes\n",
+    }
+
+    expect read_file("t") == tabbed("{hi}\n{after}\n\n")
+  })
+}
+
+test "--fix leaves a sentence alone if a deleted word is still a head, or still in the text"
+    with scenarios {
+  left = """
+    # sent_id = a
+    # text = The dogs bark
+    1 The _ DET _ _ 2 det _ _
+    3 dogs _ NOUN _ _ 4 nsubj _ _
+    4 bark _ VERB _ _ 0 root _ _
+
+    # sent_id = b
+    # text = Old dogs bark
+    2 dogs _ NOUN _ _ 3 nsubj _ _
+    3 bark _ VERB _ _ 0 root _ _
+
+    # sent_id = c
+    # text = Dogs bark
+    """
+  before = "2 Dogs _ NOUN _ _ 3 nsubj _ _\n3 bark _ VERB _ _ 0 root _ _"
+  after = "1 Dogs _ NOUN _ _ 2 nsubj _ _\n2 bark _ VERB _ _ 0 root _ _"
+  report = """
+    out:12: mended IDs
+    out:4: expected word 2, but found 3
+    out:9: expected word 1, but found 2
+    1 of 3 sentences passed, 2 mistakes
+    """
+  with_tool(() => {
+    expect run_command("--fix out", input: tabbed("{left}\n{before}\n\n")) == CommandResult {
+      exit_code: 1,
+      stdout: "# c: Dogs bark\n2 bark (VERB, root)\n└── 1 Dogs (NOUN, nsubj)\n\n",
+      stderr: "{report}\n",
+    }
+
+    expect read_file("out") == tabbed("{left}\n{after}\n\n")
+  })
+}
+
+test "--fix mends layout around a sentence that it can't mend" with scenarios {
+  failing = yo.replace("_ _ 0 root", "_ Number=Sing|Case=Nom 0 dep")
+  oh = "# sent_id = c\n# text = Oh!\n1 Oh _ INTJ _ _ 0 root _ _\n2 ! _ PUNCT _ _ 1 punct _ _\n"
+  input = tabbed("\u{feff}\n\n{hi}{failing}\n~\n{oh}").replace("\n", "\r\n")
+  report = """
+    out: mended layout
+    out:9: mended spacing
+    out:7: FEATS must list "Case" before "Number"
+    out:7: a word with HEAD 0 must have DEPREL root, not "dep"
+    2 of 3 sentences passed, 2 mistakes
+    """
+  with_tool(() => {
+    expect run_command("--fix out", input: input) == CommandResult {
+      exit_code: 1,
+      stdout: "{hi_tree}# c: Oh!\n1 Oh (INTJ, root)\n└── 2 ! (PUNCT, punct)\n\n",
+      stderr: "{report}\n",
+    }
+
+    expect read_file("out")
+      == tabbed("{hi}\n{failing}\n{oh.replace("root _ _", "root _ SpaceAfter=No")}\n")
+  })
+}

@@ -1,11 +1,13 @@
 // Decides which mends a sentence takes.
 import ./blocks { Line }
 import ./feature_order { with_sorted_features }
+import ./renumbering { renumbered }
 import ./spacing { respaced }
 import ./validator { Validator }
 
 // They're tried in this order.
 pub table Mend | title: Str {
+  ids          | "IDs"
   features     | "FEATS"
   spacing      | "spacing"
 }
@@ -15,6 +17,7 @@ pub data Mended { lines: List<Line>, mends: List<Mend> = [] }
 
 fn Mended.apply(edit self, mend: Mend) {
   proposed: List<Line>? = match mend {
+    :ids => renumbered(@lines)
     :features => with_sorted_features(@lines)
     :spacing => respaced(@lines)
   }

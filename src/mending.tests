@@ -88,3 +88,82 @@ test "a text that differs in more than single spaces isn't mended" {
   text = each("a  b", "a\u{a0}b", "a\tb", " ab", "ab ", "a", "abc", "ac", "")
   expect_no_mends(text, with_misc(each("_", "SpaceAfter=No")))
 }
+
+test "references follow their nodes, even where old and new IDs overlap" {
+  before = """
+    7.3 x _ _ _ _ _ _ 7.1:a|0:b _
+    3-1 ab _ _ _ _ _ _ _ _
+    3 a _ X _ _ 2 dep 7.3:c Ref=2
+    1 b _ X _ _ 3 dep _ _
+    7.2 y _ _ _ _ _ _ 1:d _
+    7.1 z _ _ _ _ _ _ 3-1:e _
+    2 c _ X _ _ 0 root 0:root _
+    """
+  after = """
+    0.1 x _ _ _ _ _ _ 0:b|2.2:a _
+    1-2 ab _ _ _ _ _ _ _ _
+    1 a _ X _ _ 3 dep 0.1:c Ref=2
+    2 b _ X _ _ 1 dep _ _
+    2.1 y _ _ _ _ _ _ 2:d _
+    2.2 z _ _ _ _ _ _ 1-2:e _
+    3 c _ X _ _ 0 root 0:root _
+    """
+  expect_mends("ab c", before, after, [:ids])
+}
+
+// Ten words numbered from `first`, and ten empty nodes after the second. The root has these DEPS.
+fn with_deps(first: Int, deps: Str) -> Text {
+  var lines: List<Text> = ["{first} a _ X _ _ 0 root {deps} _"]
+  for word in first + 1..first + 10 {
+    lines.push("{word} a _ X _ _ {first} dep _ _")
+    if word == first + 1 {
+      for index in 1..=10 { lines.push("{word}.{index} x _ _ _ _ _ _ _ _") }
+    }
+  }
+
+  lines.join("\n")
+}
+
+const ten_words = "a a a a a a a a a a"
+
+test "DEPS are sorted by number and not by spelling, with ties as they were" {
+  before = with_deps(11, "20:a|12.10:a|13:z:12|12.2:a|13:b|0:a|12:|13:z:12")
+  after = with_deps(1, "0:a|2:|2.2:a|2.10:a|3:z:12|3:b|3:z:12|10:a")
+  expect_mends(ten_words, before, after, [:ids])
+}
+
+test "DEPS are left alone if the IDs are in place" {
+  after = with_deps(1, "3:a|2:b|99:c|junk")
+  expect_mends(
+    ten_words,
+    after.replace("X _ _ 0", "X _ B=X|A=X 0"),
+    after.replace("X _ _ 0", "X _ A=X|B=X 0"),
+    [:features],
+  )
+}
+
+test "nothing is renumbered if a DEPS item names no node" {
+  item = each("1:a", "12.11:a", "11-12:a", "011:a", "00:a", ":a", "_:a", "11", "_", "")
+  expect_no_mends(ten_words, with_deps(11, "11:a|{item}"))
+}
+
+// Each of these would pass if it were numbered by its lines alone.
+test "nothing is renumbered if an ID is repeated or malformed, or a reference names no node" {
+  nodes = each(
+    "1 a _ X _ _ 0 root _ _\n1 b _ X _ _ 1 dep _ _",
+    "1 a _ X _ _ 0 root _ _\n1.1 x _ _ _ _ _ _ _ _\n3 b _ X _ _ 1 dep _ _\n1.1 x _ _ _ _ _ _ _ _",
+    "1 a _ X _ _ 0 root _ _\n1a b _ X _ _ 1 dep _ _",
+    "2 a _ X _ _ 0 root _ _\n0 b _ X _ _ 2 dep _ _",
+    "1 a _ X _ _ 2 dep _ _\n3 b _ X _ _ 0 root _ _",
+    "1-2 a~b _ _ _ _ _ _ _ _\n1 a _ X _ _ 0 root _ _\n3 b _ X _ _ 1 dep _ _",
+    "1-3 a~b _ _ _ _ _ _ _ _\n2 a _ X _ _ 0 root _ _\n3 b _ X _ _ 2 dep _ _",
+  )
+  expect_no_mends("a b", nodes)
+}
+
+test "all three mends are made together, or none is" {
+  before = "2 a _ X _ B=X|A=X 0 root _ _\n3 b _ X _ _ 2 dep _ _"
+  after = "1 a _ X _ A=X|B=X 0 root _ SpaceAfter=No\n2 b _ X _ _ 1 dep _ _"
+  expect_mends("ab", before, after, [:ids, :features, :spacing])
+  expect_no_mends("ab", before.replace("2 dep", "3 dep"))
+}
