@@ -6,6 +6,7 @@ import server/scenarios {
 import ./joins
 import ./model
 import ./samples { tabbed }
+import ./slips { Slip, slipped }
 
 const good = "# sent_id = a\n# text = Go\n1\tGo\tgo\tVERB\t_\t_\t0\troot\t_\t_\n\n"
 const good_tree = "# a: Go\n1 Go (VERB, root)\n\n"
@@ -637,4 +638,95 @@ test "--fix mends layout around a sentence that it can't mend" with scenarios {
     expect read_file("out")
       == tabbed("{hi}\n{failing}\n{oh.replace("root _ _", "root _ SpaceAfter=No")}\n")
   })
+}
+
+data SlipPlan { sentence: model.Plan, first: Slip, rest: List<Slip>, moves_ids: Bool }
+
+fn SlipPlan.slipped(self, name: Str) -> slips.Slipped {
+  lines = model.sample(name, model.Plan { ..@sentence, damage: none }).lines
+  slipped(lines, [@first] + @rest, @moves_ids)
+}
+
+test "--fix undoes generated slips, and names just those mends" (plans: List<SlipPlan>)
+    with scenarios {
+  var input = "", expected = "", notes = ""
+  for index, plan in plans.first_items(4) {
+    sentence = plan.slipped("s{index}")
+    if not sentence.mends.is_empty() {
+      notes += "out:{expected.count("\n") + 1}: mended {sentence.mends.join(", ")}\n"
+    }
+
+    input += sentence.before.join("\n") + "\n\n"
+    expected += sentence.after.join("\n") + "\n\n"
+  }
+
+  with_tool(() => {
+    fixed = run_command("--fix out", input: input)
+    expect read_file("out") == expected
+
+    checked = run_command("out")
+    expect fixed == CommandResult { stdout: checked.stdout, stderr: notes + checked.stderr }
+  })
+}
+
+// The lines that aren't blank, without their layout or the columns that a mend may change.
+fn analysis_in(file: [u8]) -> List<List<u8>> {
+  var kept = List<List<u8>>()
+  for raw in file.split('\n') {
+    var line = raw.trim_end_chars("\r")
+    while line.strip_prefix("\u{feff}") is some(rest) { line = rest }
+    if line.trim().is_empty() { continue }
+
+    if not line.starts_with("#")
+        and line.split('\t').list() is [_, form, lemma, upos, xpos, _, _, relation, _, _] {
+      kept.push(concat([form, "\t", lemma, "\t", upos, "\t", xpos, "\t", relation]))
+    } else {
+      kept.push(line)
+    }
+  }
+
+  kept
+}
+
+// Checks what has to hold of --fix, whatever its input is.
+fn expect_safe_fix(input: [u8]) {
+  fixed = run_command("--fix out", input: input)
+  out = read_file_bytes("out") else panic("OUT is written")
+  expect analysis_in(out) == analysis_in(input)
+
+  checked = run_command("out")
+  expect (fixed.exit_code, fixed.stdout) == (checked.exit_code, checked.stdout)
+  expect fixed.stderr.ends_with(checked.stderr)
+  expect (fixed.stderr == checked.stderr) == (out == input)
+
+  // Each tree that was drawn before is still drawn.
+  trees = run_command("", input: input).stdout.split_text("\n\n")
+  expect trees.all(tree => checked.stdout.contains(tree))
+
+  expect run_command("--fix out out") == checked
+  expect read_file_bytes("out") == out
+}
+
+test "--fix is safe on lines in any order, and puts blank lines where the rule says" (
+  pieces: List<joins.Piece>,
+  marked_lines: List<u8>,
+) with scenarios {
+  files = joins.files_of(joins.rows_of(pieces))
+  with_tool(() => {
+    expect_safe_fix(joins.with_marks(files.joined, marked_lines.map(line => Int(line))))
+    expect not run_command("out").stderr.contains(missing_blank)
+    expect run_command("--fix other", input: files.mended).exit_code < 2
+    expect read_file_bytes("other") == read_file_bytes("out")
+  })
+}
+
+test "--fix is safe on slips with one byte changed, or cut short" (
+  plan: SlipPlan,
+  position: u16,
+  new_byte: u8?,
+) with scenarios {
+  var input = concat([plan.slipped("a").before.join("\n"), "\n\n", mistakes_example])
+  at = Int(position) % input.size
+  if new_byte is some(byte) { input[at] = byte } else { input.truncate(at) }
+  with_tool(() => expect_safe_fix(input))
 }

@@ -33,5 +33,31 @@ expect_text err 'no such file or folder'
 expect_exit 101 sh -c '"$0" good > /dev/full' "$PROGRAM"
 expect_text err "couldn't write its standard output"
 
+# --fix keeps a file's mode, follows a link to it, and leaves nothing else behind.
+mkdir folder
+cp bad folder/private
+chmod 600 folder/private
+ln -s folder/private link
+expect_exit 0 "$PROGRAM" --fix link link
+cmp good folder/private
+[ -L link ]
+[ "$(ls -A folder)" = private ]
+[ "$(ls -l folder/private | cut -c 1-10)" = -rw------- ]
+
+expect_exit 0 "$PROGRAM" --fix /dev/null bad
+expect_text err '1 of 1 sentence passed, 0 mistakes'
+
+# These can't be replaced whole.
+mkfifo pipe
+for target in folder pipe /dev/full /dev/stdout; do
+  expect_exit 2 "$PROGRAM" --fix "$target" bad
+  expect_text err "$target"
+done
+
+# A folder can be opened, but not read.
+cp bad kept
+expect_exit 2 "$PROGRAM" --fix kept folder
+cmp bad kept
+
 expect_exit 0 "$PROGRAM" --help
 expect_text out usage

@@ -1,0 +1,39 @@
+#!/bin/sh
+# Mends a large treebank, and a very long sentence, with the built program, $PROGRAM.
+set -eu
+export LC_ALL=C
+
+# Prints $1 sentences of $2 words. The root has a DEPS item and a feature for each word. If $3 is 1,
+# the IDs run backward, FEATS and DEPS are reversed, a space is denied and the lines end with CR LF.
+generate() {
+  awk -v count="$1" -v n="$2" -v slips="$3" '
+    function id(i) { return i == 0 || !slips ? i : n + 7 - i }
+    function nth(i) { return slips ? n + 1 - i : i }
+    BEGIN {
+      end = slips ? "\r\n" : "\n"
+      for (s = 1; s <= count; s++) {
+        printf "# sent_id = s%d%s# text =", s, end
+        for (i = 1; i <= n; i++) printf " año%d", i
+        printf "%s%d\taño1\t_\tX\t_\t", end, id(1)
+        for (i = 1; i <= n; i++) printf "%sF%06d=X", (i > 1 ? "|" : ""), nth(i)
+        printf "\t0\troot\t"
+        for (i = 1; i <= n; i++) printf "%s%d:dep", (i > 1 ? "|" : ""), id(nth(i))
+        printf "\t%s%s", (slips ? "SpaceAfter=No" : "_"), end
+        for (i = 2; i <= n; i++) {
+          printf "%d\taño%d\t_\tX\t_\t_\t%d\tdep\t_\t_%s", id(i), i, id(int(i / 2)), end
+        }
+        printf "%s", end
+      }
+    }'
+}
+
+expect_mended() {
+  generate "$1" "$2" 0 > correct
+  generate "$1" "$2" 1 > file
+  "$PROGRAM" -q --fix file file 2> err
+  cmp correct file
+  [ "$(grep -c 'mended IDs, FEATS, spacing$' err)" -eq "$1" ]
+}
+
+expect_mended 50000 20
+expect_mended 1 200000
