@@ -1,22 +1,45 @@
 // Mends the order of FEATS.
+import ./analysis { are_same_features, gives, has_same_links, keeps_analysis, says_the_same }
 import ./blocks { Line }
-import ./columns { get_column, with_column }
+import ./columns { get_column, join_lacks, join_splits, with_column }
 
 fn with_sorted_values(feature: [u8]) -> List<u8> {
+  proved require not feature.has('\t') and not feature.has('|')
+  claim not result.has('\t') and not result.has('|')
+  claim every name: List<u8> {
+    every value: List<u8> { gives(result, name, value) == gives(feature, name, value) }
+  }
+
   (name, some(listed)) = feature.cut('=') else return feature
   values = listed.split(',').list().sorted_by(value => value.lower_ascii())
+  proof join_lacks(values, ",", '\t')
+  proof join_lacks(values, ",", '|')
+  proof join_splits(values, ',')
   concat([name, "=", values.join(",")])
 }
 
 // Whatever else is wrong, such as a repeated feature or value, stays wrong.
 fn sorted_features(features: [u8]) -> List<u8> {
-  sorted = features.split('|').list().sorted_by(feature => feature.cut('=').0.lower_ascii())
-  sorted.map(feature => with_sorted_values(feature)).join("|")
+  proved require not features.has('\t')
+  claim not result.has('\t')
+  claim are_same_features(features, result)
+
+  by_name = features.split('|').list().sorted_by(feature => feature.cut('=').0.lower_ascii())
+  sorted = by_name.map(feature => with_sorted_values(feature))
+  proof join_lacks(sorted, "|", '\t')
+  proof join_splits(sorted, '|')
+  sorted.join("|")
+}
+
+fn sorted_line(line: Line) -> Line {
+  claim says_the_same(line, result) and has_same_links(line, result)
+
+  features = get_column(line, :feats) else return line
+  with_column(line, :feats, sorted_features(features))
 }
 
 pub fn with_sorted_features(lines: [Line]) -> List<Line> {
-  lines.map(line => {
-    features = get_column(line, :feats) else return line
-    with_column(line, :feats, sorted_features(features))
-  })
+  claim keeps_analysis(lines, result)
+
+  lines.map(line => sorted_line(line))
 }

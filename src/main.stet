@@ -20,6 +20,10 @@ claim before io.print_error(line) { is_harmless(line) }
 claim never uses Stdout except [Console.print, cli.read, cli.report]
 claim never uses Log except [io.print_error, cli.read, cli.report]
 
+// A file is only ever written by an atomic save, once the whole input has been read.
+claim never uses files except [files.read, io.save_with]
+claim before io.save_with(_, _, _) { for_each_block returned _ }
+
 // Checks CoNLL-U files, reports their mistakes by line and draws their valid sentences as trees.
 data Options {
   files: List<cli.FileOrDash>,  // the files to check (standard input if there are none, or for -)

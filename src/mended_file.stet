@@ -1,4 +1,5 @@
 // Builds the mended copy of a file, a block at a time.
+import ./analysis { keeps_analysis }
 import ./blocks { Block, Line, Splitter }
 import ./mending { Mend, mend_sentence }
 import ./validator { Validator }
@@ -10,7 +11,7 @@ pub type MendedFile {
   pub readonly bytes: List<u8> = [],
   pub readonly has_new_layout: Bool = false,
   pub readonly changes: List<Change> = [],
-  line_count: Int = 0,
+  line_count: Size = 0,
   validator: Validator,
 }
 
@@ -19,13 +20,37 @@ pub fn MendedFile.new() -> MendedFile { MendedFile { validator: Validator() } }
 // The splitter has dropped one CR, and reported it.
 fn without_crs(line: Line) -> Line { Line { ..line, bytes: line.bytes.trim_end_chars("\r") } }
 
+spec fn ended_lines(lines: [Line]) -> [u8] { lines.flat_map(line => line.bytes + ['\n']) }
+
 fn MendedFile.write_line(edit self, bytes: [u8]) {
   @bytes.extend(bytes)
   @bytes.push('\n')
   @line_count += 1
 }
 
+fn MendedFile.write_sentence(edit self, lines: [Line]) {
+  claim @bytes == old @bytes + ended_lines(lines) + ['\n']
+
+  for at, line in lines {
+    invariant @bytes == old @bytes + ended_lines(lines[..at])
+
+    @write_line(line.bytes)
+  }
+
+  @write_line("")
+}
+
 pub fn MendedFile.add(edit self, block: Block) {
+  // A sentence adds its lines, with their analysis, and then one empty line. Nothing else is added.
+  claim if block.lines.is_empty() {
+    @bytes == old @bytes
+  } else {
+    any written: List<Line> {
+      keeps_analysis(block.lines.map(without_crs), written)
+        and @bytes == old @bytes + ended_lines(written) + ['\n']
+    }
+  }
+
   if not block.mistakes.is_empty() { @has_new_layout = true }
   if block.lines.is_empty() { return }
 
@@ -34,8 +59,7 @@ pub fn MendedFile.add(edit self, block: Block) {
     @changes.push(Change { line: @line_count + 1, mends: mended.mends })
   }
 
-  for line in mended.lines { @write_line(line.bytes) }
-  @write_line("")
+  @write_sentence(mended.lines)
   _ = @validator.judge(Block { lines: mended.lines })  // This uses up its sent_id.
 }
 

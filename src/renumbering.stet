@@ -1,10 +1,11 @@
 // Mends IDs that are out of place, and has each reference follow the node that it named.
+import ./analysis { keeps_analysis, says_the_same }
 import ./blocks { Line }
-import ./columns { get_column, with_column }
+import ./columns { column_of, get_column, join_lacks, with_column }
 import ./draft { read_draft }
 import ./id { Id, parse_id }
 import ./mistake { Mistake }
-import ./node { Node }
+import ./node { Column, Node }
 import ./numbering { numbering_mistake }
 
 // The new ID of each node, by its old one.
@@ -55,6 +56,9 @@ fn place_of(id: Id) -> (Int, Int) {
 }
 
 fn renumbered_deps(deps: [u8], new_ids: NewIds) -> List<u8>? {
+  proved require not deps.has('\t')
+  claim if result is some(renumbered) { not renumbered.has('\t') }
+
   if deps == "_" { return deps }
 
   var items = List<(Id, [u8])>()
@@ -64,21 +68,43 @@ fn renumbered_deps(deps: [u8], new_ids: NewIds) -> List<u8>? {
   }
 
   items.sort_by(((head, _)) => place_of(head))
-  items.map(((head, relation)) => concat(["{head}:", relation])).join("|")
+  written = items.map(((head, relation)) => concat(["{head}:", relation]))
+  proof join_lacks(written, "|", '\t')
+  written.join("|")
+}
+
+// ID and HEAD change in the same way, so where they were equal they still are.
+spec fn has_followed(before: Line, after: Line, column: Column, new_ids: NewIds) -> Bool {
+  reference = column_of(before, column) else return true
+  column_of(after, column) is some(written) and new_reference(reference, new_ids)?.bytes == written
+}
+
+fn new_reference(reference: [u8], new_ids: NewIds) -> Text? {
+  claim if result is some(text) { not text.bytes.has('\t') and not text.starts_with("#") }
+  claim if reference == "0" { result == "0" }
+
+  if reference == "_" { "_" } else { "{try follow(reference, new_ids)}" }
 }
 
 fn renumbered_line(line: Line, new_ids: NewIds) -> Line? {
+  claim if result is some(after) {
+    says_the_same(line, after)
+      and has_followed(line, after, :id, new_ids)
+      and has_followed(line, after, :head, new_ids)
+  }
+
   if line.is_comment() { return line }
 
-  id = try follow(try get_column(line, :id), new_ids)
-  head = try get_column(line, :head)
-  new_head = if head == "_" { "_" } else { "{try follow(head, new_ids)}" }
+  id = try new_reference(try get_column(line, :id), new_ids)
+  head = try new_reference(try get_column(line, :head), new_ids)
   deps = try renumbered_deps(try get_column(line, :deps), new_ids)
-  with_column(with_column(with_column(line, :id, "{id}"), :head, new_head), :deps, deps)
+  with_column(with_column(with_column(line, :id, id), :head, head), :deps, deps)
 }
 
 // This is none if the IDs are in place, or if there's no telling which node a reference names.
 pub fn renumbered(lines: [Line]) -> List<Line>? {
+  claim if result is some(after) { keeps_analysis(lines, after) }
+
   if lines.is_empty() { return none }
 
   var ignored = List<Mistake>()

@@ -1,6 +1,7 @@
 // Mends SpaceAfter, so that it says what the text does.
+import ./analysis { has_same_links, is_other_item, keeps_analysis, other_items, says_the_same }
 import ./blocks { Line }
-import ./columns { get_column, with_column }
+import ./columns { get_column, join_lacks, join_splits, with_column }
 import ./draft { read_draft }
 import ./mistake { Mistake }
 import ./node { Node }
@@ -24,19 +25,61 @@ fn wrong_spacing(tokens: [Node], text: Str) -> Map<Int, Bool>? {
   if rest.is_empty() { wrong } else { none }
 }
 
-fn with_space_after(misc: [u8], has_space: Bool) -> List<u8> {
-  var items = List<[u8]>()
-  if misc != "_" and misc != "" {
-    items = misc.split('|').list().filter(item => not item.starts_with("SpaceAfter="))
-  }
+proof fn filtering_keeps_other_items(items: [[u8]]) {
+  claim items
+      .filter(item => not item.starts_with("SpaceAfter="))
+      .filter(item => is_other_item(item))
+    == items.filter(item => is_other_item(item))
 
-  if not has_space { items.push("SpaceAfter=No") }
+  if items.size > 0 { filtering_keeps_other_items(items[..items.size - 1]) }
+}
+
+fn items_to_keep(misc: [u8]) -> List<[u8]> {
+  proved require not misc.has('\t')
+  claim every item in result { not item.has('\t') and not item.has('|') }
+  claim result.filter(item => is_other_item(item)) == other_items(misc)
+
+  if misc == "_" or misc == "" { return [] }
+
+  proof filtering_keeps_other_items(misc.parts('|'))
+  misc.split('|').list().filter(item => not item.starts_with("SpaceAfter="))
+}
+
+fn misc_of(items: [[u8]]) -> List<u8> {
+  proved require every item in items { not item.has('\t') and not item.has('|') }
+  claim not result.has('\t')
+  claim result.parts('|') == items
+    or (result.parts('|') == ["_".bytes] and items.all(item => item == ""))
+
   joined = items.join("|")
+  proof join_lacks(items, "|", '\t')
+  prove if items.size > 0 { joined.parts('|') == items } by { join_splits(items, '|') }
   if joined.is_empty() { ['_'] } else { joined }
+}
+
+fn with_space_after(misc: [u8], has_space: Bool) -> List<u8> {
+  proved require not misc.has('\t')
+  claim not result.has('\t')
+  claim other_items(result) == other_items(misc)
+
+  var items = items_to_keep(misc)
+  if not has_space { items.push("SpaceAfter=No") }
+  prove items.filter(item => is_other_item(item)) == other_items(misc)
+  misc_of(items)
+}
+
+fn respaced_line(line: Line, wrong: Map<Int, Bool>) -> Line {
+  claim says_the_same(line, result) and has_same_links(line, result)
+
+  has_space = wrong.get(line.number) else return line
+  misc = get_column(line, :misc) else return line
+  with_column(line, :misc, with_space_after(misc, has_space))
 }
 
 // This is none if the written tokens can't be told, or differ from the text in more than spacing.
 pub fn respaced(lines: [Line]) -> List<Line>? {
+  claim if result is some(after) { keeps_analysis(lines, after) }
+
   if lines.is_empty() { return none }
 
   var ignored = List<Mistake>()
@@ -45,11 +88,7 @@ pub fn respaced(lines: [Line]) -> List<Line>? {
 
   text = try draft.required_comment("text", edit ignored)
   wrong = try wrong_spacing(written_tokens(draft.nodes), text.value)
-  lines.map(line => {
-    has_space = wrong.get(line.number) else return line
-    misc = get_column(line, :misc) else return line
-    with_column(line, :misc, with_space_after(misc, has_space))
-  })
+  lines.map(line => respaced_line(line, wrong))
 }
 
 expect with_space_after("", false) == "SpaceAfter=No".bytes

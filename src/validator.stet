@@ -144,8 +144,14 @@ pub fn Validator.judge(edit self, block: Block) -> Report {
   Report { verdict, mistakes }
 }
 
+pub spec fn Validator.accepts(self, lines: [Line]) -> Bool {
+  is_correct(lines) and value_of("sent_id", lines) is some(name) and not @name_lines.has(name)
+}
+
 // Whether `judge` would pass these lines next. Asking doesn't use up their sent_id.
 pub fn Validator.would_pass(self, lines: [Line]) -> Bool {
+  claim result == @accepts(lines)
+
   var alone = Validator()
   alone.judge(Block { lines }).verdict is :passed(name, _) and not @name_lines.has(name)
 }
