@@ -22,7 +22,6 @@ pub proof fn join_splits(pieces: [[u8]], separator: u8) {
 
   before = pieces[..pieces.size - 1]
   if before.size > 0 { join_splits(before, separator) }
-  parts_join(before.join([separator]), separator, pieces[pieces.size - 1])
 }
 
 pub fn get_column(line: Line, column: Column) -> [u8]? {

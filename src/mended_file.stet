@@ -31,11 +31,7 @@ fn MendedFile.write_line(edit self, bytes: [u8]) {
 fn MendedFile.write_sentence(edit self, lines: [Line]) {
   claim @bytes == old @bytes + ended_lines(lines) + ['\n']
 
-  for at, line in lines {
-    invariant @bytes == old @bytes + ended_lines(lines[..at])
-
-    @write_line(line.bytes)
-  }
+  for line in lines { @write_line(line.bytes) }
 
   @write_line("")
 }

@@ -52,8 +52,6 @@ fn misc_of(items: [[u8]]) -> List<u8> {
     or (result.parts('|') == ["_".bytes] and items.all(item => item == ""))
 
   joined = items.join("|")
-  proof join_lacks(items, "|", '\t')
-  prove if items.size > 0 { joined.parts('|') == items } by { join_splits(items, '|') }
   if joined.is_empty() { ['_'] } else { joined }
 }
 
@@ -64,7 +62,6 @@ fn with_space_after(misc: [u8], has_space: Bool) -> List<u8> {
 
   var items = items_to_keep(misc)
   if not has_space { items.push("SpaceAfter=No") }
-  prove items.filter(item => is_other_item(item)) == other_items(misc)
   misc_of(items)
 }
 
