@@ -4,6 +4,9 @@
 - **Should `--fix` keep OUT as it was if the trees can't be printed?** Today OUT is saved before it's
   checked, so it stays mended when the run then exits with 101, or with 141 as in `| head`. Counting
   those among the failures of rule 12 would let quitting a pager throw away mends that were reported.
+- **Is it enough to try to put OUT back?** The disk can report an error just after OUT was replaced.
+  The old contents are then saved again, and the run exits with 2. If that fails too, or the old file
+  couldn't be read, OUT is the whole mended copy, and not as it was.
 
 ## Rules that must always hold
 1. A sentence passes only if its written tokens reproduce its text comment exactly. A range supplies

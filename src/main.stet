@@ -11,6 +11,7 @@ import ./blocks { Block, Splitter }
 import ./drawing { draw }
 import ./mended_file { MendedFile }
 import ./mistake { is_harmless, printable }
+import ./saving { save }
 import ./validator { Report, Validator }
 
 // No line that's printed has a control code. Only the help and the report of a wrong option, which
@@ -90,9 +91,7 @@ fn check_file(path: Path?, name: Str, is_quiet: Bool, edit tally: Tally) {
 fn fix_file(input: Path?, out: cli.File, is_quiet: Bool, edit tally: Tally) {
   var mended = MendedFile()
   for_each_block(input, block => mended.add(block))
-
-  // Unlike `save`, this refuses a terminal or a pipe, where it couldn't be whole or not at all.
-  io.save_with(out.path(), add => add(mended.bytes))
+  save(out.path(), mended.bytes)
 
   name = out.text()
   if mended.has_new_layout { tell("{name}: mended layout") }

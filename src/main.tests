@@ -730,3 +730,13 @@ test "--fix is safe on slips with one byte changed, or cut short" (
   if new_byte is some(byte) { input[at] = byte } else { input.truncate(at) }
   with_tool(() => expect_safe_fix(input))
 }
+
+test "--fix leaves OUT as it was whenever the disk makes it fail" with scenarios {
+  with_tool(() => {
+    passing = each(0..12)
+    main_host().edit_disk(disk => disk.failing_changes = [passing])
+    result = run_command("--fix bad good")
+    expect result.exit_code == if result.stderr == one_passed { 0 } else { 2 }
+    expect read_file("bad") == if result.exit_code == 0 { good } else { bad }
+  })
+}
