@@ -3,12 +3,14 @@
 Validates CoNLL-U treebank files, checks that each sentence's tokens reproduce its text exactly, and
 draws the valid sentences as trees.
 
-    stet build                  # writes the command to tmp/main
-    tmp/main [-q] [FILE...]     # reads standard input if there's no FILE, or for -
+    stet build                      # writes the command to tmp/main
+    tmp/main [-q] [FILE...]         # reads standard input if there's no FILE, or for -
+    tmp/main [-q] --fix OUT [FILE]  # writes a mended copy to OUT, and checks that
 
 Trees go to standard output, and `-q` leaves them out. Mistakes and a summary go to standard error.
-It exits with 0 if there are no mistakes, 1 if there are, and 2 for an unreadable file or a wrong
-option. If the trees can't be written, it exits with 101, or with 141 if their pipe was closed.
+It exits with 0 if there are no mistakes, 1 if there are, and 2 for an unreadable file, an OUT that
+can't be written or a wrong option. If the trees can't be written, it exits with 101, or with 141 if
+their pipe was closed.
 
     $ tmp/main examples/valid.conllu
     # es-1: Vengo del mar azul.
@@ -61,6 +63,37 @@ can still pass and be drawn.
 That's the only way in which a missing blank line between sentences is found. Any other comment among
 or after the words fails its sentence, and IDs that restart with no comment between are out of order.
 
+## Mending with --fix
+`--fix OUT` reads one file, or standard input, and writes a mended copy to the file OUT, which may be
+the input itself. It says what it mended, and then prints and exits as checking OUT would.
+
+    $ tmp/main -q --fix out.conllu examples/mistakes.conllu
+    out.conllu:1: mended spacing
+    out.conllu:13: HEAD 2-3 is a range, and only a word can be a head
+    out.conllu:18: the heads form a cycle: 2 -> 3 -> 2
+    1 of 3 sentences passed, 2 mistakes
+
+**Layout** is always mended, and reported once as `OUT: mended layout`. Byte-order marks at a line's
+start and all CRs at its end go. Each sentence is followed by one empty line, and no other line is blank.
+
+Three more mends are tried on each sentence, in this order. It takes them only if it then passes.
+Otherwise its lines are copied byte for byte, apart from layout.
+1. **IDs,** if they're out of place. Lines never move. Words are numbered from 1, and the empty nodes
+   after word n become n.1, n.2 and so on. Each HEAD, both ends of each range and the head of each
+   DEPS item follow the node that they named, and DEPS is then sorted by head. Nothing is renumbered
+   if an ID occurs twice, or if one of those references names no node. So give a new word any number
+   that its sentence doesn't use, such as 99. **IDs that are mentioned in MISC or in comments stay as
+   they are,** so check those by hand.
+2. **FEATS,** if only the order is wrong. The features are sorted, and so are each one's values.
+3. **Spacing,** if the text is the written tokens with one plain space or none between each two. A
+   token whose spacing is wrong loses its `SpaceAfter=` items, and gets `SpaceAfter=No` last if no
+   space follows it. The last token, words inside a range and empty nodes are left alone.
+
+OUT is replaced in one step, once all the input has been read, so it's never left half written. Until
+then the copy is held in memory, which takes about as much as the file's size. If the disk reports an
+error after that step, the old contents are put back, as far as the disk allows. OUT is saved before
+its trees are printed, and stays saved if they can't be.
+
 ## What's proved, and what's tested
 **Splitting a file.** Proved, for each line that's read:
 - No line that isn't blank is lost, repeated or moved, and each keeps its true number, from 1.
@@ -96,7 +129,21 @@ lines is blamed for its text, its tree, its sent_id or a missing or repeated com
 Only tested: writing a label from that word, ID and range, printing each row with its own label,
 and where the bars go.
 
+**Mending.** Proved, for each sentence, of its lines once their layout is mended:
+- It adds to the copy as many lines as it has, in the same order, and then one empty line. Comments,
+  forms, lemmas, tags and each DEPREL are the same, byte for byte. FEATS has the same names with the
+  same values, and MISC has the same items in the same order, apart from `SpaceAfter=`, `_` and empty
+  ones. A HEAD of 0 stays 0, and a HEAD that was the ID of a line is still the ID of that line.
+- If it would pass as it is, its lines are unchanged. If they're changed, it then passes, which is
+  checked for each sentence before it takes its mends.
+
+Only tested: keeping track of the sent_ids that have been used; that a sentence which can be mended
+is, and just as described above; all that happens to DEPS and to the ends of ranges; dropping the
+CRs; the report of what was mended; and that over a whole file, a correct sentence still passes and
+mending OUT again changes nothing.
+
 **The whole command.** Proved:
+- It changes files only through Stet's atomic save, and only after it has read an input to its end.
 - No line that it prints has a control character or a mark of direction. The help and the report of
   a wrong option are left out of that proof, and only the report is tested for it.
 - No index, sum or requirement in its own code can fail, apart from its counts of lines, sentences,
@@ -106,4 +153,6 @@ and where the bars go.
 Only tested: that Stet's libraries don't crash on damaged input, and the loop in src/main.stet, which
 judges each sentence of each file, prints the results, and sets the summary and the exit code. The
 command is compared with a simple model on generated files. It's also run on a million words and on
-sentences of 200,000, and what it draws of those is read back and compared with the file.
+sentences of 200,000, and what it draws of those is read back and compared with the file. `--fix` has
+to undo generated slips exactly, also at those sizes. That OUT is whole or as it was is tested with a
+kill, a power cut and a failing disk at each file operation.
