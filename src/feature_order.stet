@@ -3,12 +3,16 @@ import ./analysis { are_same_features, gives, has_same_links, keeps_analysis, sa
 import ./blocks { Line }
 import ./columns { get_column, join_lacks, join_splits, with_column }
 
+spec fn gives_the_same(before: [u8], after: [u8]) -> Bool {
+  every name: List<u8> {
+    every value: List<u8> { gives(before, name, value) == gives(after, name, value) }
+  }
+}
+
 fn with_sorted_values(feature: [u8]) -> List<u8> {
   proved require not feature.has('\t') and not feature.has('|')
   claim not result.has('\t') and not result.has('|')
-  claim every name: List<u8> {
-    every value: List<u8> { gives(result, name, value) == gives(feature, name, value) }
-  }
+  claim gives_the_same(feature, result)
 
   (name, some(listed)) = feature.cut('=') else return feature
   values = listed.split(',').list().sorted_by(value => value.lower_ascii())
@@ -16,6 +20,15 @@ fn with_sorted_values(feature: [u8]) -> List<u8> {
   proof join_lacks(values, ",", '|')
   proof join_splits(values, ',')
   concat([name, "=", values.join(",")])
+}
+
+proof fn same_features(before: [u8], by_name: [[u8]], after: [u8]) {
+  require is_permutation(before.parts('|'), by_name), after.parts('|').size == by_name.size
+  require every at, feature in after.parts('|') { gives_the_same(by_name[at], feature) }
+  claim are_same_features(before, after)
+
+  prove every feature in before.parts('|') { by_name.has(feature) }
+  prove every feature in by_name { before.parts('|').has(feature) }
 }
 
 // Whatever else is wrong, such as a repeated feature or value, stays wrong.
@@ -28,6 +41,9 @@ fn sorted_features(features: [u8]) -> List<u8> {
   sorted = by_name.map(feature => with_sorted_values(feature))
   proof join_lacks(sorted, "|", '\t')
   proof join_splits(sorted, '|')
+
+  // Without this lemma, the search takes most of a minute.
+  proof same_features(features, by_name, sorted.join("|"))
   sorted.join("|")
 }
 
