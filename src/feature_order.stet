@@ -26,9 +26,6 @@ proof fn same_features(before: [u8], by_name: [[u8]], after: [u8]) {
   require is_permutation(before.parts('|'), by_name), after.parts('|').size == by_name.size
   require every at, feature in after.parts('|') { gives_the_same(by_name[at], feature) }
   claim are_same_features(before, after)
-
-  prove every feature in before.parts('|') { by_name.has(feature) }
-  prove every feature in by_name { before.parts('|').has(feature) }
 }
 
 // Whatever else is wrong, such as a repeated feature or value, stays wrong.
@@ -40,9 +37,9 @@ fn sorted_features(features: [u8]) -> List<u8> {
   by_name = features.split('|').list().sorted_by(feature => feature.cut('=').0.lower_ascii())
   sorted = by_name.map(feature => with_sorted_values(feature))
   proof join_lacks(sorted, "|", '\t')
-  proof join_splits(sorted, '|')
 
-  // Without this lemma, the search takes most of a minute.
+  // The result splits into the sorted features again. Without these steps, the search is slow.
+  proof join_splits(sorted, '|')
   proof same_features(features, by_name, sorted.join("|"))
   sorted.join("|")
 }
