@@ -452,6 +452,28 @@ test "--fix with two inputs, or with - as OUT, is a wrong option" with scenarios
   })
 }
 
+const no_input = CommandResult {
+  exit_code: 2,
+  stderr: "conllu: --fix needs an input: name a file, or - for standard input. "
+    + "To mend a file in place, name it twice, as in --fix FILE FILE (see --help)\n",
+}
+
+test "--fix with no input is a wrong option, whatever is on standard input" with scenarios {
+  input: Text = each("", "dev.conllu\ntest.conllu\n", tabbed("{hi}\n"))
+  with_tool(() => {
+    result = run_command("{each("", "-q")} --fix {each("good", "out")}", input: input)
+    expect read_file("good") == good and read_file("out") is none
+    expect result == no_input
+  })
+}
+
+test "--fix with no input doesn't wait at a terminal" with scenarios {
+  with_tool(() => {
+    expect start_command("--fix good", has_terminal: true).wait_for_exit(1s) == 2
+    expect read_file("good") == good
+  })
+}
+
 test "--fix leaves OUT alone if the input can't be read" with scenarios {
   with_tool(() => {
     expect run_command("--fix {each("good", "out")} gone")

@@ -59,5 +59,14 @@ cp bad kept
 expect_exit 2 "$PROGRAM" --fix kept folder
 cmp bad kept
 
+# With no input named, --fix leaves the rest of a loop's file names unread, and its OUT alone.
+printf 'good\nkept\n' | while read -r name; do
+  cp "$name" before
+  expect_exit 2 "$PROGRAM" --fix "$name"
+  cmp before "$name"
+  echo "$name"
+done > visited
+printf 'good\nkept\n' | cmp - visited
+
 expect_exit 0 "$PROGRAM" --help
 expect_text out usage
