@@ -25,6 +25,11 @@ claim never uses Log except [io.print_error, cli.read, cli.report]
 claim never uses files except [files.read, io.save_with]
 claim before io.save_with(_, _, _) { for_each_block returned _ }
 
+// A run that names no input never creates or changes a file.
+claim before io.save_with(_, _, _) {
+  any cli.read<Options> returned options { not options.files.is_empty() }
+}
+
 // Checks CoNLL-U files, reports their mistakes by line and draws their valid sentences as trees.
 data Options {
   files: List<cli.FileOrDash>,  // the files to check (standard input if there are none, or for -)
