@@ -388,7 +388,7 @@ const one_passed = "1 of 1 sentence passed, 0 mistakes\n"
 
 test "--fix copies a correct file, whether it's named or piped" with scenarios {
   with_tool(() => {
-    expect run_command("--fix out {each("good", "", "-")}", input: good)
+    expect run_command("--fix out {each("good", "-")}", input: good)
       == CommandResult { stdout: good_tree, stderr: one_passed }
     expect read_file("out") == good
   })
@@ -417,7 +417,7 @@ test "--fix mends each mistake of layout, and says so once" with scenarios {
 test "--fix makes an empty file of one with no sentences" with scenarios {
   with_tool(() => {
     summary = "0 of 0 sentences passed, 0 mistakes\n"
-    expect run_command("--fix out") == CommandResult { stderr: summary }
+    expect run_command("--fix out -") == CommandResult { stderr: summary }
     expect run_command("--fix bad bad") == CommandResult { stderr: "bad: mended layout\n{summary}" }
     expect read_file("out") == "" and read_file("bad") == ""
   })
@@ -426,7 +426,7 @@ test "--fix makes an empty file of one with no sentences" with scenarios {
 test "--fix copies a failing sentence's bytes, and reports it by OUT's lines" with scenarios {
   damaged = concat(["# a\r\u{feff} ", [0xff], " "])
   with_tool(() => {
-    expect run_command("--fix out", input: concat([
+    expect run_command("--fix out -", input: concat([
       "\n\n",
       tabbed(hi),
       damaged,
@@ -488,7 +488,7 @@ test "--fix reports no mends if OUT can't be written" with scenarios {
       == CommandResult { exit_code: 2, stderr: "conllu: \"gone/out\": no such file or folder\n" }
 
     main_host().edit_disk(disk => disk.free_bytes = 10)
-    result = run_command("--fix bad", input: "\n{good}")
+    result = run_command("--fix bad -", input: "\n{good}")
     expect result.exit_code == 2 and result.stdout == "" and result.stderr.lines().size == 1
     expect read_file("bad") == bad
   })
@@ -512,7 +512,7 @@ test "two runs of --fix can write one file at the same time" with scenarios {
 test "--fix reports a mended sentence by its first line in OUT" with scenarios {
   unsorted = yo.replace("_ _ 0", "_ B=X|A=X 0")
   with_tool(() => {
-    expect run_command("--fix out", input: tabbed("\n\n{hi}{unsorted}")) == CommandResult {
+    expect run_command("--fix out -", input: tabbed("\n\n{hi}{unsorted}")) == CommandResult {
       stdout: hi_tree + yo_tree,
       stderr: "out: mended layout\nout:5: mended FEATS\n2 of 2 sentences passed, 0 mistakes\n",
     }
@@ -526,7 +526,7 @@ test "--fix doesn't mend a sentence whose sent_id was used, even by one that fai
   unsorted = hi.replace("_ _ 0", "_ B=X|A=X 0")
   input = tabbed("{each(hi, hi.replace("root", "dep"))}\n{unsorted}\n")
   with_tool(() => {
-    result = run_command("--fix out", input: input)
+    result = run_command("--fix out -", input: input)
     expect result.exit_code == 1 and not result.stderr.contains("mended")
     expect read_file("out") == input
   })
@@ -629,7 +629,7 @@ test "--fix leaves a sentence alone if a deleted word is still a head, or still 
     1 of 3 sentences passed, 2 mistakes
     """
   with_tool(() => {
-    expect run_command("--fix out", input: tabbed("{left}\n{before}\n\n")) == CommandResult {
+    expect run_command("--fix out -", input: tabbed("{left}\n{before}\n\n")) == CommandResult {
       exit_code: 1,
       stdout: "# c: Dogs bark\n2 bark (VERB, root)\n└── 1 Dogs (NOUN, nsubj)\n\n",
       stderr: "{report}\n",
@@ -651,7 +651,7 @@ test "--fix mends layout around a sentence that it can't mend" with scenarios {
     2 of 3 sentences passed, 2 mistakes
     """
   with_tool(() => {
-    expect run_command("--fix out", input: input) == CommandResult {
+    expect run_command("--fix out -", input: input) == CommandResult {
       exit_code: 1,
       stdout: "{hi_tree}# c: Oh!\n1 Oh (INTJ, root)\n└── 2 ! (PUNCT, punct)\n\n",
       stderr: "{report}\n",
@@ -683,7 +683,7 @@ test "--fix undoes generated slips, and names just those mends" (plans: List<Sli
   }
 
   with_tool(() => {
-    fixed = run_command("--fix out", input: input)
+    fixed = run_command("--fix out -", input: input)
     expect read_file("out") == expected
 
     checked = run_command("out")
@@ -712,7 +712,7 @@ fn analysis_in(file: [u8]) -> List<List<u8>> {
 
 // Checks what has to hold of --fix, whatever its input is.
 fn expect_safe_fix(input: [u8]) {
-  fixed = run_command("--fix out", input: input)
+  fixed = run_command("--fix out -", input: input)
   out = read_file_bytes("out") else panic("OUT is written")
   expect analysis_in(out) == analysis_in(input)
 
@@ -737,7 +737,7 @@ test "--fix is safe on lines in any order, and puts blank lines where the rule s
   with_tool(() => {
     expect_safe_fix(joins.with_marks(files.joined, marked_lines.map(line => Int(line))))
     expect not run_command("out").stderr.contains(missing_blank)
-    expect run_command("--fix other", input: files.mended).exit_code < 2
+    expect run_command("--fix other -", input: files.mended).exit_code < 2
     expect read_file_bytes("other") == read_file_bytes("out")
   })
 }
