@@ -1,5 +1,5 @@
 // conllu [-q] [FILE...]
-// conllu [-q] --fix OUT [FILE]
+// conllu [-q] --fix OUT FILE
 //
 // Reads each file a sentence at a time, draws its valid sentences on standard output, and reports
 // its mistakes on standard error. With --fix, it first saves a mended copy, and checks that.
@@ -31,11 +31,17 @@ claim before io.save_with(_, _, _) {
 }
 
 // Checks CoNLL-U files, reports their mistakes by line and draws their valid sentences as trees.
+// Without --fix, it reads standard input if there's no FILE.
+// To mend one input, name it: conllu [-q] --fix OUT FILE
+// To mend a file in place, name it twice.
 data Options {
-  files: List<cli.FileOrDash>,  // the files to check (standard input if there are none, or for -)
+  files: List<cli.FileOrDash>,  // the files to check, or - for standard input
   quiet: Bool,                  // don't draw the trees
-  fix: cli.File?,               // write a mended copy of one input to OUT, and check that
-} where fix is none or files.size <= 1, "--fix takes just one input"
+  fix: cli.File?,               // replace OUT with a mended copy of FILE, and check that
+}
+  where fix is none or files.size <= 1, "--fix takes just one input",
+    fix is none or files.size >= 1,
+    "--fix needs an input: name a file, or - for standard input. To mend a file in place, name it twice, as in --fix FILE FILE"
 
 Options is cli.Cli { files as "FILE", quiet as "-q --quiet", fix as "--fix OUT" }
 
@@ -115,7 +121,7 @@ fn main() -> u8 {
   options = cli.read<Options>("conllu") catch e { return cli.report(e) }
   var tally = Tally {}
   if options.fix is some(out) {
-    fix_file(options.files.first()?.path(), out, options.quiet, edit tally) catch e {
+    fix_file(options.files[0].path(), out, options.quiet, edit tally) catch e {
       tell("conllu: {e}")
       return 2
     }

@@ -62,7 +62,8 @@ test "a sentence that ends with its file is still judged" with scenarios {
 
 test "help and wrong options" with scenarios {
   with_tool(() => {
-    expect run_command("--help").stdout.contains("usage: conllu")
+    help = run_command("--help").stdout
+    expect help.contains("usage: conllu") and help.contains("--fix OUT FILE")
     expect run_command("--nonsense").exit_code == 2
   })
 }
@@ -471,6 +472,19 @@ test "--fix with no input doesn't wait at a terminal" with scenarios {
   with_tool(() => {
     expect start_command("--fix good", has_terminal: true).wait_for_exit(1s) == 2
     expect read_file("good") == good
+  })
+}
+
+test "a file that --fix refused is mended in place once it's named twice" with scenarios {
+  comments = "# sent_id = a\n# text = Dogs bark\n"
+  before = tabbed("{comments}2 Dogs _ NOUN _ _ 3 nsubj _ _\n3 bark _ VERB _ _ 0 root _ _\n\n")
+  with_tool(() => {
+    write_file("train", before)
+    expect run_command("-q --fix train", input: "dev.conllu\ntest.conllu\n") == no_input
+    expect run_command("--fix train train") == CommandResult {
+      stdout: "# a: Dogs bark\n2 bark (VERB, root)\n└── 1 Dogs (NOUN, nsubj)\n\n",
+      stderr: "train:1: mended IDs\n{one_passed}",
+    }
   })
 }
 
