@@ -27,6 +27,7 @@
 11. After `--fix`, a correct sentence still passes, with its lines unchanged apart from layout. Mending
     OUT again changes nothing.
 12. OUT is written whole or not at all. After any failure, a file that was there is as it was.
+13. A run that names no input never creates or changes a file.
 
 ## Other rules
 - "The core format" in SPEC.md is CoNLL-U in Universal Dependencies v2.

@@ -5,7 +5,8 @@ draws the valid sentences as trees.
 
     stet build                      # writes the command to tmp/main
     tmp/main [-q] [FILE...]         # reads standard input if there's no FILE, or for -
-    tmp/main [-q] --fix OUT [FILE]  # writes a mended copy to OUT, and checks that
+    tmp/main [-q] --fix OUT FILE    # writes a mended copy of FILE, or of -, to OUT, and checks that
+    tmp/main [-q] --fix FILE FILE   # mends FILE in place
 
 Trees go to standard output, and `-q` leaves them out. Mistakes and a summary go to standard error.
 It exits with 0 if there are no mistakes, 1 if there are, and 2 for an unreadable file, an OUT that
@@ -64,14 +65,22 @@ That's the only way in which a missing blank line between sentences is found. An
 or after the words fails its sentence, and IDs that restart with no comment between are out of order.
 
 ## Mending with --fix
-`--fix OUT` reads one file, or standard input, and writes a mended copy to the file OUT, which may be
-the input itself. It says what it mended, and then prints and exits as checking OUT would.
+`--fix OUT FILE` reads FILE, or standard input for `-`, and writes a mended copy to the file OUT. It
+says what it mended, and then prints and exits as checking OUT would.
 
     $ tmp/main -q --fix out.conllu examples/mistakes.conllu
     out.conllu:1: mended spacing
     out.conllu:13: HEAD 2-3 is a range, and only a word can be a head
     out.conllu:18: the heads form a cycle: 2 -> 3 -> 2
     1 of 3 sentences passed, 2 mistakes
+
+To mend a file in place, name it twice:
+
+    $ tmp/main --fix train.conllu train.conllu
+
+The input has to be named. `--fix OUT` alone is a wrong option, which exits with 2 at once, without
+reading standard input or touching any file. **Once an input is named, OUT is replaced without asking,
+even by an empty input.**
 
 **Layout** is always mended, and reported once as `OUT: mended layout`. Byte-order marks at a line's
 start and all CRs at its end go. Each sentence is followed by one empty line, and no other line is blank.
@@ -144,6 +153,7 @@ mending OUT again changes nothing.
 
 **The whole command.** Proved:
 - It changes files only through Stet's atomic save, and only after it has read an input to its end.
+- A run that names no input, as a file or as `-`, never creates or changes a file.
 - No line that it prints has a control character or a mark of direction. The help and the report of
   a wrong option are left out of that proof, and only the report is tested for it.
 - No index, sum or requirement in its own code can fail, apart from its counts of lines, sentences,
@@ -155,4 +165,5 @@ judges each sentence of each file, prints the results, and sets the summary and 
 command is compared with a simple model on generated files. It's also run on a million words and on
 sentences of 200,000, and what it draws of those is read back and compared with the file. `--fix` has
 to undo generated slips exactly, also at those sizes. That OUT is whole or as it was is tested with a
-kill, a power cut and a failing disk at each file operation.
+kill, a power cut and a failing disk at each file operation. It's also only tested that `--fix` reads
+the input that was named, and that with none it exits with 2 and leaves standard input unread.
