@@ -1,12 +1,7 @@
 # Notes
 
 ## Open questions
-- **Should `--fix` keep OUT as it was if the trees can't be printed?** Today OUT is saved before it's
-  checked, so it stays mended when the run then exits with 101, or with 141 as in `| head`. Counting
-  those among the failures of rule 12 would let quitting a pager throw away mends that were reported.
-- **Is it enough to try to put OUT back?** The disk can report an error just after OUT was replaced.
-  The old contents are then saved again, and the run exits with 2. If that fails too, or the old file
-  couldn't be read, OUT is the whole mended copy, and not as it was.
+None.
 
 ## Rules that must always hold
 1. A sentence passes only if its written tokens reproduce its text comment exactly. A range supplies
@@ -26,7 +21,10 @@
     MISC items say what they said.
 11. After `--fix`, a correct sentence still passes, with its lines unchanged apart from layout. Mending
     OUT again changes nothing.
-12. OUT is written whole or not at all. After any failure, a file that was there is as it was.
+12. OUT is written whole or not at all. After any failure, a file that was there is as it was, with
+    two limits. OUT stays mended if its trees can't be printed. And if the disk reports an error just
+    after OUT was replaced, putting the old contents back is only tried: if that fails too, or the old
+    file couldn't be read, OUT is the whole mended copy.
 13. A run that names no input never creates or changes a file.
 
 ## Other rules

@@ -33,6 +33,11 @@ expect_text err 'no such file or folder'
 expect_exit 101 sh -c '"$0" good > /dev/full' "$PROGRAM"
 expect_text err "couldn't write its standard output"
 
+# OUT stays mended even so.
+cp bad mended
+expect_exit 101 sh -c '"$0" --fix mended mended > /dev/full' "$PROGRAM"
+cmp good mended
+
 # --fix keeps a file's mode, follows a link to it, and leaves nothing else behind.
 mkdir folder
 cp bad folder/private
