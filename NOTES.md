@@ -1,7 +1,12 @@
 # Notes
 
 ## Open questions
-None.
+- What should `--fix` do when sentence N has no sent_id, and a later sentence is already called `sN`?
+  If the later one passes, the new comment would make it fail, against rule 11. So sentence N is left
+  as it is, with its missing sent_id reported. Should it get some other name instead?
+- If that later sentence doesn't pass as it is, no rule is broken, so sentence N gets `sN` as asked.
+  The later one is then reported for repeating the name, and takes none of its own mends. Should a
+  sentence that fails keep its name to itself too?
 
 ## Rules that must always hold
 1. A sentence passes only if its written tokens reproduce its text comment exactly. A range supplies
@@ -16,9 +21,9 @@ None.
 8. Where a missing blank line is found, I get the trees and mistakes that I'd get with the line there,
    apart from line numbers, plus that one mistake.
 9. No line is lost or judged in two sentences, and each mistake has its true line number.
-10. Mending never changes my analysis. No line that isn't blank is lost, added or moved, and every word
-    keeps the same word as its head. Comments, forms, lemmas, tags, relations, features and the other
-    MISC items say what they said.
+10. Mending never changes my analysis. No line that isn't blank is lost or moved, none is added but
+    rule 14's comment, and every word keeps the same word as its head. Comments, forms, lemmas, tags,
+    relations, features and the other MISC items say what they said.
 11. After `--fix`, a correct sentence still passes, with its lines unchanged apart from layout. Mending
     OUT again changes nothing.
 12. OUT is written whole or not at all. After any failure, a file that was there is as it was, with
@@ -26,6 +31,10 @@ None.
     after OUT was replaced, putting the old contents back is only tried: if that fails too, or the old
     file couldn't be read, OUT is the whole mended copy.
 13. A run that names no input never creates or changes a file.
+14. A sentence gains one comment at most, and only if it had no sent_id. Its own comments stay, byte
+    for byte and in their order.
+15. Numbering sentences has no effect on the answers or the OUT of a file in which every sentence has
+    a sent_id comment.
 
 ## Other rules
 - "The core format" in SPEC.md is CoNLL-U in Universal Dependencies v2.
@@ -56,8 +65,10 @@ None.
 - Control and direction characters are printed as in `<U+001B>`. Messages do the same for invisible
   characters and unusual spaces.
 - An unreadable file doesn't stop the others from being checked, and its exit code 2 outranks 1.
-- `--fix` always mends layout. It mends IDs, FEATS and spacing only in a sentence that then passes, so
-  never in one whose sent_id was already used.
+- `--fix` always mends layout. It mends sent_id, IDs, FEATS and spacing only in a sentence that then
+  passes, so never in one whose sent_id, or the `sN` that it would get, was already used.
+- In numbering sentences, `--fix` counts those that the summary counts, so comments with no words
+  count as one. `#sent_id=a` is a sent_id comment, and `# sent_id` with no `=` isn't.
 - A sentence isn't renumbered if it has a malformed ID, such as `0` or `2a`, or a DEPS item with no colon.
 - In sorting DEPS, a head of 0 comes first, and a range comes right before its first word.
 - In mending spacing, an empty MISC has no items, and one that's left empty becomes `_`.
