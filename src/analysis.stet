@@ -1,6 +1,7 @@
 // What it means for a mend to leave the linguist's analysis alone. Only claims use this.
 import ./blocks { Line }
 import ./columns { column_of }
+import ./draft { comment_of }
 import ./node { Column }
 
 // True if a feature such as Case=Acc,Nom has this name, and this among its values.
@@ -58,6 +59,24 @@ pub spec fn keeps_analysis(before: [Line], after: [Line]) -> Bool {
         if depends_on(before[word], before[head]) { depends_on(after[word], after[head]) }
       }
     }
+}
+
+// A sentence that had no sent_id gets this one, directly before its text. No other line changes.
+pub spec fn gains_name(before: [Line], name: Str, after: [Line]) -> Bool {
+  draft.value_of("sent_id", before) is none
+    and after.size == before.size + 1
+    and any at in 0..before.size {
+      comment_of(before[at])?.key == "text"
+        and after[at].bytes == "# sent_id = ".bytes + name.bytes
+        and after == before[..at] + [after[at]] + before[at..]
+    }
+}
+
+// All that mending may do: perhaps add this name, and then make changes that keep the analysis.
+pub spec fn is_safely_mended(before: [Line], name: Str, after: [Line]) -> Bool {
+  keeps_analysis(before, after) or any named: List<Line> {
+    gains_name(before, name, named) and keeps_analysis(named, after)
+  }
 }
 
 // The usual way to keep every head is to leave the IDs and heads as they are.

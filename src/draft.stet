@@ -85,6 +85,21 @@ fn parse_comment(line: Int, body: Str) -> Comment? {
   Comment { line, key: key.trim(), value: (try value).trim_prefix(" ") }
 }
 
+fn has_key(line: Line, key: Str) -> Bool {
+  claim result == (comment_of(line)?.key == key)
+
+  body = line.bytes.utf8()?.strip_prefix("#") else return false
+  parse_comment(line.number, body)?.key == key
+}
+
+// Returns the index of the first comment with this key, without reading the nodes.
+pub fn find_comment(lines: [Line], key: Str) -> Int? {
+  claim (result is none) == (value_of(key, lines) is none)
+  claim if result is some(at) { 0 <= at < lines.size and comment_of(lines[at])?.key == key }
+
+  lines.find_where(line => has_key(line, key))
+}
+
 fn encoding_problem(text: Str) -> Str? {
   claim (result is none) == is_well_encoded(text)
 

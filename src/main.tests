@@ -676,6 +676,169 @@ test "--fix mends layout around a sentence that it can't mend" with scenarios {
   })
 }
 
+// A sentence of one word with no sent_id, and the blank line after it.
+fn unnamed(word: Str) -> Text {
+  tabbed("# text = {word}\n1 {word} _ INTJ _ _ 0 root _ _\n\n")
+}
+
+fn named(name: Str, word: Str) -> Text { "# sent_id = {name}\n{unnamed(word)}" }
+fn tree_of(name: Str, word: Str) -> Text { "# {name}: {word}\n1 {word} (INTJ, root)\n\n" }
+
+const no_name = `the sentence has no "# sent_id =" comment`
+
+// Mends the file t in place, and checks what it then holds and all that's printed.
+fn expect_fix(before: Str, after: Str, trees: Str, report: [Str], exit_code: u8 = 0) {
+  write_file("t", before)
+  expect run_command("--fix t t")
+    == CommandResult { exit_code, stdout: trees, stderr: report.join("\n") + "\n" }
+  expect read_file("t") == after
+}
+
+test "a missing sent_id is a mistake until --fix numbers its sentence" with scenarios {
+  trees = tree_of("s1", "Hi") + tree_of("s2", "Yo")
+  summary = "2 of 2 sentences passed, 0 mistakes"
+  with_tool(() => {
+    expect run_command("", input: unnamed("Hi")) == CommandResult {
+      exit_code: 1,
+      stderr: "<stdin>:1: {no_name}\n0 of 1 sentence passed, 1 mistake\n",
+    }
+
+    expect_fix(unnamed("Hi") + unnamed("Yo"), named("s1", "Hi") + named("s2", "Yo"), trees, [
+      "t:1: mended sent_id",
+      "t:5: mended sent_id",
+      summary,
+    ])
+    expect run_command("t") == CommandResult { stdout: trees, stderr: "{summary}\n" }
+  })
+}
+
+test "--fix adds a sent_id along with the other mends, and reports it first" with scenarios {
+  before = """
+    # newpar
+    # text = Dogs bark.
+    2 Dogs _ NOUN _ Number=Plur|Case=Nom 3 nsubj _ _
+    3 bark _ VERB _ _ 0 root _ _
+    4 . _ PUNCT _ _ 3 punct _ _
+    """
+  after = """
+    # newpar
+    # sent_id = s2
+    # text = Dogs bark.
+    1 Dogs _ NOUN _ Case=Nom|Number=Plur 2 nsubj _ _
+    2 bark _ VERB _ _ 0 root _ SpaceAfter=No
+    3 . _ PUNCT _ _ 2 punct _ _
+    """
+  tree =
+    "# s2: Dogs bark.\n2 bark (VERB, root)\n├── 1 Dogs (NOUN, nsubj)\n└── 3 . (PUNCT, punct)\n\n"
+  with_tool(
+    () => expect_fix(tabbed("{hi}\n{before}\n\n"), tabbed("{hi}\n{after}\n\n"), hi_tree + tree, [
+      "t:5: mended sent_id, IDs, FEATS, spacing",
+      "2 of 2 sentences passed, 0 mistakes",
+    ])
+  )
+}
+
+test "--fix counts a sentence that would still fail, but doesn't name it" with scenarios {
+  failing = unnamed("Yo").replace("\tYo", "\tYa")
+  with_tool(
+    () => expect_fix(
+      unnamed("Hi") + failing + unnamed("Oh"),
+      named("s1", "Hi") + failing + named("s3", "Oh"),
+      tree_of("s1", "Hi") + tree_of("s3", "Oh"),
+      [
+        "t:1: mended sent_id",
+        "t:8: mended sent_id",
+        "t:5: {no_name}",
+        `t:6: token "Ya" doesn't match the text, which continues "Yo"`,
+        "2 of 3 sentences passed, 2 mistakes",
+      ],
+      exit_code: 1,
+    )
+  )
+}
+
+test "--fix numbers sentences, and not blank lines" with scenarios {
+  input = "\n{unnamed("Hi").trim_suffix("\n")}{unnamed("Yo")}\n{unnamed("Oh").trim_suffix("\n")}"
+  report = """
+    out: mended layout
+    out:1: mended sent_id
+    out:5: mended sent_id
+    out:9: mended sent_id
+    3 of 3 sentences passed, 0 mistakes
+    """
+  with_tool(() => {
+    expect run_command("--fix out -", input: input.replace("\n", "\r\n")) == CommandResult {
+      stdout: tree_of("s1", "Hi") + tree_of("s2", "Yo") + tree_of("s3", "Oh"),
+      stderr: "{report}\n",
+    }
+
+    expect read_file("out") == named("s1", "Hi") + named("s2", "Yo") + named("s3", "Oh")
+  })
+}
+
+test "--fix doesn't name a sentence that has a wrong sent_id, or no text" with scenarios {
+  left = "# sent_id =\n{unnamed("Hi")}{named("my two", "Yo")}"
+    + tabbed("1 Ah _ INTJ _ _ 0 root _ _\n\n# old_sent_id = x\n")
+  with_tool(
+    () => expect_fix(
+      left + unnamed("Oh"),
+      left + named("s4", "Oh"),
+      tree_of("s4", "Oh"),
+      [
+        "t:11: mended sent_id",
+        `t:1: sent_id "" must not be empty or contain whitespace`,
+        `t:5: sent_id "my two" must not be empty or contain whitespace`,
+        "t:9: {no_name}",
+        `t:9: the sentence has no "# text =" comment`,
+        "1 of 4 sentences passed, 4 mistakes",
+      ],
+      exit_code: 1,
+    )
+  )
+}
+
+test "--fix tells a sent_id and a text from other comments as the check does" with scenarios {
+  others = "# sent_id\n# text_en = Hey\n# note = sent_id = x\n"
+  text = "#text=Hi\n# note\n"
+  word = "1 Hi _ INTJ _ A=X|B=X 0 root _ _\n\n"
+  has_name = tabbed("{others}{text}#sent_id\t=a\n{word}")
+  with_tool(() => {
+    expect_fix(
+      tabbed(others + text + word),
+      tabbed("{others}# sent_id = s1\n{text}{word}"),
+      tree_of("s1", "Hi"),
+      ["t:1: mended sent_id", one_passed.trim()],
+    )
+    expect_fix(has_name.replace("A=X|B=X", "B=X|A=X"), has_name, hi_tree, [
+      "t:1: mended FEATS",
+      one_passed.trim(),
+    ])
+  })
+}
+
+test "--fix counts comments with no words as a sentence, as the summary does" with scenarios {
+  with_tool(
+    () => expect_fix(
+      "# newdoc\n\n{unnamed("Hi")}",
+      "# newdoc\n\n{named("s2", "Hi")}",
+      tree_of("s2", "Hi"),
+      [
+        "t:3: mended sent_id",
+        "t:1: {no_name}",
+        "t:1: the sentence has no words",
+        "1 of 2 sentences passed, 2 mistakes",
+      ],
+      exit_code: 1,
+    )
+  )
+}
+
+test "--fix doesn't give a name that an earlier sentence has used" with scenarios {
+  file = named("s2", "Hi") + unnamed("Yo")
+  report: List<Str> = ["t:5: {no_name}", "1 of 2 sentences passed, 1 mistake"]
+  with_tool(() => expect_fix(file, file, tree_of("s2", "Hi"), report, exit_code: 1))
+}
+
 data SlipPlan { sentence: model.Plan, first: Slip, rest: List<Slip>, moves_ids: Bool }
 
 fn SlipPlan.slipped(self, name: Str) -> slips.Slipped {
@@ -724,11 +887,31 @@ fn analysis_in(file: [u8]) -> List<List<u8>> {
   kept
 }
 
+// Takes one `# sent_id = sN` out of each sentence that `report` says has gained it.
+fn without_new_names(out: [u8], report: Str) -> List<u8> {
+  var kept = List<[u8]>(), place = 1, has_new_name = false
+  for at, line in out.split('\n').list() {
+    if report.contains("out:{at + 1}: mended sent_id") { has_new_name = true }
+    if has_new_name and line == "# sent_id = s{place}".bytes {
+      has_new_name = false
+      continue
+    }
+
+    kept.push(line)
+    if line.is_empty() {
+      expect not has_new_name
+      place += 1
+    }
+  }
+
+  kept.join("\n")
+}
+
 // Checks what has to hold of --fix, whatever its input is.
 fn expect_safe_fix(input: [u8]) {
   fixed = run_command("--fix out -", input: input)
   out = read_file_bytes("out") else panic("OUT is written")
-  expect analysis_in(out) == analysis_in(input)
+  expect analysis_in(without_new_names(out, fixed.stderr)) == analysis_in(input)
 
   checked = run_command("out")
   expect (fixed.exit_code, fixed.stdout) == (checked.exit_code, checked.stdout)

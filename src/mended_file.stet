@@ -1,5 +1,5 @@
 // Builds the mended copy of a file, a block at a time.
-import ./analysis { keeps_analysis }
+import ./analysis { is_safely_mended }
 import ./blocks { Block, Line, Splitter }
 import ./mending { Mend, mend_sentence }
 import ./validator { Validator }
@@ -12,6 +12,7 @@ pub type MendedFile {
   pub readonly has_new_layout: Bool = false,
   pub readonly changes: List<Change> = [],
   line_count: Size = 0,
+  sentence_count: Size = 0,
   validator: Validator,
 }
 
@@ -19,6 +20,8 @@ pub fn MendedFile.new() -> MendedFile { MendedFile { validator: Validator() } }
 
 // The splitter has dropped one CR, and reported it.
 fn without_crs(line: Line) -> Line { Line { ..line, bytes: line.bytes.trim_end_chars("\r") } }
+
+fn name_at(place: Size) -> Text { "s{place}" }
 
 spec fn ended_lines(lines: [Line]) -> [u8] { lines.flat_map(line => line.bytes + ['\n']) }
 
@@ -37,12 +40,12 @@ fn MendedFile.write_sentence(edit self, lines: [Line]) {
 }
 
 pub fn MendedFile.add(edit self, block: Block) {
-  // A sentence adds its lines, with their analysis, and then one empty line. Nothing else is added.
+  // A sentence adds its lines, with their analysis and perhaps a name, and then one empty line.
   claim if block.lines.is_empty() {
     @bytes == old @bytes
   } else {
     any written: List<Line> {
-      keeps_analysis(block.lines.map(without_crs), written)
+      is_safely_mended(block.lines.map(without_crs), name_at(@sentence_count), written)
         and @bytes == old @bytes + ended_lines(written) + ['\n']
     }
   }
@@ -50,7 +53,8 @@ pub fn MendedFile.add(edit self, block: Block) {
   if not block.mistakes.is_empty() { @has_new_layout = true }
   if block.lines.is_empty() { return }
 
-  mended = mend_sentence(block.lines.map(without_crs), @validator)
+  @sentence_count += 1
+  mended = mend_sentence(block.lines.map(without_crs), name_at(@sentence_count), @validator)
   if not mended.mends.is_empty() {
     @changes.push(Change { line: @line_count + 1, mends: mended.mends })
   }

@@ -1,13 +1,15 @@
 // Decides which mends a sentence takes.
-import ./analysis { keeps_analysis }
+import ./analysis { gains_name, is_safely_mended, keeps_analysis }
 import ./blocks { Line }
 import ./feature_order { with_sorted_features }
+import ./naming { with_name }
 import ./renumbering { renumbered }
 import ./spacing { respaced }
 import ./validator { Validator }
 
 // They're tried in this order.
 pub table Mend | title: Str {
+  sent_id      | "sent_id"
   ids          | "IDs"
   features     | "FEATS"
   spacing      | "spacing"
@@ -16,10 +18,15 @@ pub table Mend | title: Str {
 // A sentence's lines, and the mends that changed them.
 pub data Mended { lines: List<Line>, mends: List<Mend> = [] }
 
-fn Mended.apply(edit self, mend: Mend) {
-  claim keeps_analysis(old @lines, @lines)
+fn Mended.apply(edit self, mend: Mend, new_name: Str) {
+  claim if mend == :sent_id {
+    @lines == old @lines or gains_name(old @lines, new_name, @lines)
+  } else {
+    keeps_analysis(old @lines, @lines)
+  }
 
   proposed: List<Line>? = match mend {
+    :sent_id => with_name(@lines, new_name)
     :ids => renumbered(@lines)
     :features => with_sorted_features(@lines)
     :spacing => respaced(@lines)
@@ -32,9 +39,9 @@ fn Mended.apply(edit self, mend: Mend) {
 }
 
 // A sentence takes the mends only if it then passes. `validator` has judged the sentences before
-// it.
-pub fn mend_sentence(lines: [Line], validator: Validator) -> Mended {
-  claim keeps_analysis(lines, result.lines)
+// it, and `new_name` is the sent_id that it gets if it has none.
+pub fn mend_sentence(lines: [Line], new_name: Str, validator: Validator) -> Mended {
+  claim is_safely_mended(lines, new_name, result.lines)
   claim if validator.accepts(lines) { result.lines == lines }
   claim result.lines == lines or validator.accepts(result.lines)
   claim if result.mends.is_empty() { result.lines == lines }
@@ -42,7 +49,7 @@ pub fn mend_sentence(lines: [Line], validator: Validator) -> Mended {
   if validator.would_pass(lines) { return Mended { lines } }
 
   var mended = Mended { lines }
-  for mend in Mend.all { mended.apply(mend) }
+  for mend in Mend.all { mended.apply(mend, new_name) }
 
   if validator.would_pass(mended.lines) { mended } else { Mended { lines } }
 }

@@ -8,7 +8,7 @@ fn mended(text: Str, nodes: Str) -> (Text, List<Mend>) {
     lines.push(Line { number: lines.size + 1, bytes: line.bytes })
   }
 
-  result = mend_sentence(lines, Validator())
+  result = mend_sentence(lines, "s1", Validator())
   expect result.lines[..2] == lines[..2]
   written = result.lines[2..].map(line => line.bytes.utf8_lossy()).join("\n")
   (written.replace(" ", "~").replace("\t", " "), result.mends)
