@@ -102,6 +102,7 @@ fn check_file(path: Path?, name: Str, is_quiet: Bool, edit tally: Tally) {
 fn fix_file(input: Path?, out: cli.File, is_quiet: Bool, edit tally: Tally) {
   var mended = MendedFile()
   for_each_block(input, block => mended.add(block))
+  mended.finish()
   save(out.path(), mended.bytes)
 
   name = out.text()

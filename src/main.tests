@@ -833,6 +833,36 @@ test "--fix counts comments with no words as a sentence, as the summary does" wi
   )
 }
 
+test "--fix doesn't take the name of a later sentence that passes" with scenarios {
+  with_tool(
+    () => expect_fix(
+      unnamed("Hi") + unnamed("Yo") + named("s1", "Oh"),
+      unnamed("Hi") + named("s2", "Yo") + named("s1", "Oh"),
+      tree_of("s2", "Yo") + tree_of("s1", "Oh"),
+      ["t:4: mended sent_id", "t:1: {no_name}", "2 of 3 sentences passed, 1 mistake"],
+      exit_code: 1,
+    )
+  )
+}
+
+test "--fix gives a name that only a later, failing sentence has" with scenarios {
+  failing = named("s1", "Yo").replace("\tYo", "\tYa")
+  with_tool(
+    () => expect_fix(
+      unnamed("Hi") + failing,
+      named("s1", "Hi") + failing,
+      tree_of("s1", "Hi"),
+      [
+        "t:1: mended sent_id",
+        `t:5: sent_id "s1" was already used on line 1`,
+        `t:7: token "Ya" doesn't match the text, which continues "Yo"`,
+        "1 of 2 sentences passed, 2 mistakes",
+      ],
+      exit_code: 1,
+    )
+  )
+}
+
 test "--fix doesn't give a name that an earlier sentence has used" with scenarios {
   file = named("s2", "Hi") + unnamed("Yo")
   report: List<Str> = ["t:5: {no_name}", "1 of 2 sentences passed, 1 mistake"]

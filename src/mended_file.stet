@@ -1,7 +1,8 @@
 // Builds the mended copy of a file, a block at a time.
-import ./analysis { is_safely_mended }
+import ./analysis { is_safely_mended, keeps_analysis }
 import ./blocks { Block, Line, Splitter }
 import ./mending { Mend, mend_sentence }
+import ./naming { has_name, passing_names }
 import ./validator { Validator }
 
 // The mends that changed the sentence that starts on this line of the copy.
@@ -14,6 +15,10 @@ pub type MendedFile {
   line_count: Size = 0,
   sentence_count: Size = 0,
   validator: Validator,
+
+  // A new name mustn't be that of a later sentence that passes. So the first sentence with no
+  // sent_id waits for the end of the file, and so do all those after it.
+  waiting: List<List<Line>> = [],
 }
 
 pub fn MendedFile.new() -> MendedFile { MendedFile { validator: Validator() } }
@@ -21,7 +26,10 @@ pub fn MendedFile.new() -> MendedFile { MendedFile { validator: Validator() } }
 // The splitter has dropped one CR, and reported it.
 fn without_crs(line: Line) -> Line { Line { ..line, bytes: line.bytes.trim_end_chars("\r") } }
 
-fn name_at(place: Size) -> Text { "s{place}" }
+fn name_at(place: Size, reserved: Set<Text>) -> Text? {
+  name = "s{place}"
+  if reserved.has(name) { none } else { name }
+}
 
 spec fn ended_lines(lines: [Line]) -> [u8] { lines.flat_map(line => line.bytes + ['\n']) }
 
@@ -39,28 +47,53 @@ fn MendedFile.write_sentence(edit self, lines: [Line]) {
   @write_line("")
 }
 
-pub fn MendedFile.add(edit self, block: Block) {
+fn MendedFile.write_mended(edit self, lines: [Line], reserved: Set<Text>) {
   // A sentence adds its lines, with their analysis and perhaps a name, and then one empty line.
-  claim if block.lines.is_empty() {
-    @bytes == old @bytes
-  } else {
-    any written: List<Line> {
-      is_safely_mended(block.lines.map(without_crs), name_at(@sentence_count), written)
-        and @bytes == old @bytes + ended_lines(written) + ['\n']
-    }
+  claim any written: List<Line> {
+    is_safely_mended(lines, name_at(@sentence_count, reserved), written)
+      and @bytes == old @bytes + ended_lines(written) + ['\n']
   }
 
-  if not block.mistakes.is_empty() { @has_new_layout = true }
-  if block.lines.is_empty() { return }
-
   @sentence_count += 1
-  mended = mend_sentence(block.lines.map(without_crs), name_at(@sentence_count), @validator)
+  mended = mend_sentence(lines, name_at(@sentence_count, reserved), @validator)
   if not mended.mends.is_empty() {
     @changes.push(Change { line: @line_count + 1, mends: mended.mends })
   }
 
   @write_sentence(mended.lines)
   _ = @validator.judge(Block { lines: mended.lines })  // This uses up its sent_id.
+}
+
+pub fn MendedFile.add(edit self, block: Block) {
+  // A sentence either waits its turn, or adds its lines, with their analysis, and then one empty
+  // line. Nothing else is added.
+  claim if block.lines.is_empty() {
+    @bytes == old @bytes and @waiting == old @waiting
+  } else if (old @waiting).is_empty() and has_name(block.lines.map(without_crs)) {
+    @waiting.is_empty() and any written: List<Line> {
+      keeps_analysis(block.lines.map(without_crs), written)
+        and @bytes == old @bytes + ended_lines(written) + ['\n']
+    }
+  } else {
+    @bytes == old @bytes and @waiting == old @waiting + [block.lines.map(without_crs)]
+  }
+
+  if not block.mistakes.is_empty() { @has_new_layout = true }
+  if block.lines.is_empty() { return }
+
+  lines = block.lines.map(without_crs)
+  if @waiting.is_empty() and has_name(lines) {
+    @write_mended(lines, Set())
+  } else {
+    @waiting.push(lines)
+  }
+}
+
+// Completes the copy, once the last block has been added.
+pub fn MendedFile.finish(edit self) {
+  reserved = passing_names(@waiting)
+  sentences = replace(edit @waiting, [])
+  for lines in take sentences { @write_mended(lines, reserved) }
 }
 
 // Splits the copy as any file is split. Its last block ends with a blank line, like the others.

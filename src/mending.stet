@@ -18,15 +18,15 @@ pub table Mend | title: Str {
 // A sentence's lines, and the mends that changed them.
 pub data Mended { lines: List<Line>, mends: List<Mend> = [] }
 
-fn Mended.apply(edit self, mend: Mend, new_name: Str) {
+fn Mended.apply(edit self, mend: Mend, new_name: Str?) {
   claim if mend == :sent_id {
-    @lines == old @lines or gains_name(old @lines, new_name, @lines)
+    @lines == old @lines or (new_name is some(name) and gains_name(old @lines, name, @lines))
   } else {
     keeps_analysis(old @lines, @lines)
   }
 
   proposed: List<Line>? = match mend {
-    :sent_id => with_name(@lines, new_name)
+    :sent_id => if new_name is some(name) { with_name(@lines, name) } else { none }
     :ids => renumbered(@lines)
     :features => with_sorted_features(@lines)
     :spacing => respaced(@lines)
@@ -39,8 +39,8 @@ fn Mended.apply(edit self, mend: Mend, new_name: Str) {
 }
 
 // A sentence takes the mends only if it then passes. `validator` has judged the sentences before
-// it, and `new_name` is the sent_id that it gets if it has none.
-pub fn mend_sentence(lines: [Line], new_name: Str, validator: Validator) -> Mended {
+// it, and `new_name` is the sent_id that it may be given if it has none.
+pub fn mend_sentence(lines: [Line], new_name: Str?, validator: Validator) -> Mended {
   claim is_safely_mended(lines, new_name, result.lines)
   claim if validator.accepts(lines) { result.lines == lines }
   claim result.lines == lines or validator.accepts(result.lines)

@@ -16,7 +16,7 @@ spec fn is_name(text: Str) -> Bool {
 }
 
 // Every rule that a sentence has to keep, except that its sent_id is new. Only its own lines count.
-spec fn is_correct(lines: [Line]) -> Bool {
+pub spec fn is_correct(lines: [Line]) -> Bool {
   name = value_of("sent_id", lines) else return false
   text = value_of("text", lines) else return false
   are_correct_lines(lines)
