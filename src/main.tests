@@ -980,6 +980,54 @@ test "--fix is safe on slips with one byte changed, or cut short" (
   with_tool(() => expect_safe_fix(input))
 }
 
+table Fault | features: Str {
+  correct   | "A=X|B=X"
+  mendable  | "B=X|A=X"
+  hopeless  | "A=X|A=X"
+}
+
+// There are few names, so that they often clash with each other and with new ones.
+type NameNumber = Int where 1 <= it <= 4
+data NamePlan { number: NameNumber?, fault: Fault }
+
+fn sentence_with(number: Int?, fault: Fault) -> Text {
+  name = if number is some(given) { "# sent_id = s{given}\n" } else { "" }
+  tabbed("# newpar\n{name}# text = a\n# note\n1 a _ X _ {fault.features} 0 root _ _\n\n")
+}
+
+// Works out OUT from the ticket's rule, and from the rule that a correct sentence still passes.
+fn expect_numbered(plans: [NamePlan]) {
+  var expected = "", used = Set<Int>()
+  for at, plan in plans {
+    number: Int = plan.number else (at + 1)
+    is_anothers =
+      plan.number is none and plans.first_where(other => other.number == number)?.fault == :correct
+    passes = plan.fault != :hopeless and not used.has(number) and not is_anothers
+    if passes or plan.number is not none { used.add(number) }
+    expected += if passes {
+      sentence_with(number, :correct)
+    } else {
+      sentence_with(plan.number, plan.fault)
+    }
+  }
+
+  expect_safe_fix(plans.map(plan => sentence_with(plan.number, plan.fault)).join(""))
+  expect read_file("out") == expected
+}
+
+test "--fix numbers generated sentences as the model says" (plans: List<NamePlan>) with scenarios {
+  with_tool(() => expect_numbered(plans.first_items(8)))
+}
+
+test "--fix settles each clash of a new name with two later sentences" with scenarios {
+  plans: List<NamePlan> = [
+    NamePlan { number: none, fault: each(Fault.all) },
+    NamePlan { number: 1, fault: each(Fault.all) },
+    NamePlan { number: 1, fault: each(Fault.all) },
+  ]
+  with_tool(() => expect_numbered(plans))
+}
+
 test "--fix leaves OUT as it was whenever the disk makes it fail" with scenarios {
   with_tool(() => {
     passing = each(0..12)

@@ -33,7 +33,21 @@ expect_mended() {
   "$PROGRAM" -q --fix file file 2> err
   cmp correct file
   [ "$(grep -c 'mended IDs, FEATS, spacing$' err)" -eq "$1" ]
+
+  generate "$1" "$2" 1 | grep -v '^# sent_id' > file
+  "$PROGRAM" -q --fix file file 2> err
+  cmp correct file
+  [ "$(grep -c 'mended sent_id, IDs, FEATS, spacing$' err)" -eq "$1" ]
 }
 
 expect_mended 50000 20
 expect_mended 1 200000
+
+# The second half passes, and has every name that the first half would get, so nothing changes.
+generate 25000 2 0 > correct
+grep -v '^# sent_id' correct | cat - correct > file
+code=0
+"$PROGRAM" -q --fix out file 2> err || code=$?
+[ "$code" -eq 1 ]
+cmp file out
+[ "$(tail -n 1 err)" = '25,000 of 50,000 sentences passed, 25,000 mistakes' ]
