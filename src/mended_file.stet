@@ -2,7 +2,7 @@
 import ./analysis { is_safely_mended, keeps_analysis }
 import ./blocks { Block, Line, Splitter }
 import ./mending { Mend, mend_sentence }
-import ./naming { has_name, passing_names }
+import ./naming { has_name, passes_as, passing_names }
 import ./validator { Validator }
 
 // The mends that changed the sentence that starts on this line of the copy.
@@ -27,6 +27,8 @@ pub fn MendedFile.new() -> MendedFile { MendedFile { validator: Validator() } }
 fn without_crs(line: Line) -> Line { Line { ..line, bytes: line.bytes.trim_end_chars("\r") } }
 
 fn name_at(place: Size, reserved: Set<Text>) -> Text? {
+  claim if result is some(given) { not reserved.has(given) }
+
   name = "s{place}"
   if reserved.has(name) { none } else { name }
 }
@@ -47,12 +49,11 @@ fn MendedFile.write_sentence(edit self, lines: [Line]) {
   @write_line("")
 }
 
-fn MendedFile.write_mended(edit self, lines: [Line], reserved: Set<Text>) {
+// Returns the lines as they were written.
+fn MendedFile.write_mended(edit self, lines: [Line], reserved: Set<Text>) -> List<Line> {
   // A sentence adds its lines, with their analysis and perhaps a name, and then one empty line.
-  claim any written: List<Line> {
-    is_safely_mended(lines, name_at(@sentence_count, reserved), written)
-      and @bytes == old @bytes + ended_lines(written) + ['\n']
-  }
+  claim is_safely_mended(lines, name_at(@sentence_count, reserved), result)
+  claim @bytes == old @bytes + ended_lines(result) + ['\n']
 
   @sentence_count += 1
   mended = mend_sentence(lines, name_at(@sentence_count, reserved), @validator)
@@ -62,6 +63,7 @@ fn MendedFile.write_mended(edit self, lines: [Line], reserved: Set<Text>) {
 
   @write_sentence(mended.lines)
   _ = @validator.judge(Block { lines: mended.lines })  // This uses up its sent_id.
+  mended.lines
 }
 
 pub fn MendedFile.add(edit self, block: Block) {
@@ -83,17 +85,44 @@ pub fn MendedFile.add(edit self, block: Block) {
 
   lines = block.lines.map(without_crs)
   if @waiting.is_empty() and has_name(lines) {
-    @write_mended(lines, Set())
+    _ = @write_mended(lines, Set())
   } else {
     @waiting.push(lines)
   }
 }
 
+spec fn ended_sentences(sentences: [List<Line>]) -> [u8] {
+  sentences.flat_map(lines => ended_lines(lines) + ['\n'])
+}
+
+// If the sentence gains a name, it's not one with which any of these `sentences` passes.
+spec fn is_mended_among(sentences: [List<Line>], before: [Line], after: [Line]) -> Bool {
+  keeps_analysis(before, after) or any name: Text {
+    not passes_as(name, sentences) and is_safely_mended(before, name, after)
+  }
+}
+
 // Completes the copy, once the last block has been added.
 pub fn MendedFile.finish(edit self) {
-  reserved = passing_names(@waiting)
+  // Each sentence that waited is written, in order, and none gains the name of one that passes.
+  claim any written: List<List<Line>> {
+    written.size == (old @waiting).size
+      and (every at in 0..written.size {
+        is_mended_among(old @waiting, (old @waiting)[at], written[at])
+      })
+      and @bytes == old @bytes + ended_sentences(written)
+  }
+
   sentences = replace(edit @waiting, [])
-  for lines in take sentences { @write_mended(lines, reserved) }
+  reserved = passing_names(sentences)
+  spec var done = List<List<Line>>()
+  for next, lines in take sentences {
+    invariant done.size == next and @bytes == old @bytes + ended_sentences(done)
+    invariant every at in 0..next { is_mended_among(old @waiting, (old @waiting)[at], done[at]) }
+
+    written = @write_mended(lines, reserved)
+    spec done += [written]
+  }
 }
 
 // Splits the copy as any file is split. Its last block ends with a blank line, like the others.

@@ -25,6 +25,8 @@ fn Mended.apply(edit self, mend: Mend, new_name: Str?) {
     keeps_analysis(old @lines, @lines)
   }
 
+  claim if @mends.is_empty() { self == old self }
+
   proposed: List<Line>? = match mend {
     :sent_id => if new_name is some(name) { with_name(@lines, name) } else { none }
     :ids => renumbered(@lines)
@@ -49,7 +51,15 @@ pub fn mend_sentence(lines: [Line], new_name: Str?, validator: Validator) -> Men
   if validator.would_pass(lines) { return Mended { lines } }
 
   var mended = Mended { lines }
-  for mend in Mend.all { mended.apply(mend, new_name) }
+  spec var named = mended.lines
+  for at, mend in Mend.all {
+    invariant if at == 0 or mended.mends.is_empty() { mended.lines == lines }
+    invariant named == lines or (new_name is some(name) and gains_name(lines, name, named))
+    invariant keeps_analysis(named, mended.lines)
+
+    mended.apply(mend, new_name)
+    spec named = if mend == :sent_id { mended.lines } else { named }
+  }
 
   if validator.would_pass(mended.lines) { mended } else { Mended { lines } }
 }

@@ -2,7 +2,7 @@
 import ./analysis { gains_name }
 import ./blocks { Block, Line }
 import ./draft { find_comment, value_of }
-import ./validator { Validator, is_correct }
+import ./validator { Validator, is_correct, is_name }
 
 pub fn has_name(lines: [Line]) -> Bool {
   claim result == (value_of("sent_id", lines) is not none)
@@ -38,7 +38,14 @@ pub fn passing_names(sentences: [List<Line>]) -> Set<Text> {
   claim every name: Text { result.has(name) == passes_as(name, sentences) }
 
   var names = Set<Text>(), validator = Validator()
-  for lines in sentences {
+  for at, lines in sentences {
+    invariant every name: Text { names.has(name) == passes_as(name, sentences[..at]) }
+    invariant every name: Text {
+      validator.has_seen(name)
+        == (is_name(name)
+          and any earlier in 0..at { value_of("sent_id", sentences[earlier]) == name })
+    }
+
     if not has_name(lines) { continue }  // It can't pass, and judging it takes time.
     if validator.judge(Block { lines }).verdict is :passed(name, _) { names.add(name) }
   }

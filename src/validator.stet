@@ -11,7 +11,7 @@ pub type Verdict = passed(name: Text, sentence: Sentence) | failed | no_sentence
 
 pub data Report { verdict: Verdict, mistakes: List<Mistake> }
 
-spec fn is_name(text: Str) -> Bool {
+pub spec fn is_name(text: Str) -> Bool {
   text.size > 0 and every char in text.chars { not char.is_space() }
 }
 
@@ -143,6 +143,8 @@ pub fn Validator.judge(edit self, block: Block) -> Report {
   prove every mistake in of_lines { is_blamed(mistake.line, mistakes) }
   Report { verdict, mistakes }
 }
+
+pub spec fn Validator.has_seen(self, name: Str) -> Bool { @name_lines.has(name) }
 
 pub spec fn Validator.accepts(self, lines: [Line]) -> Bool {
   is_correct(lines) and value_of("sent_id", lines) is some(name) and not @name_lines.has(name)
