@@ -36,6 +36,8 @@ fn sorted_features(features: [u8]) -> List<u8> {
 
   by_name = features.split('|').list().sorted_by(feature => feature.cut('=').0.lower_ascii())
   sorted = by_name.map(feature => with_sorted_values(feature))
+
+  // Joining adds no tab. Without this step, the proof needs the long search.
   proof join_lacks(sorted, "|", '\t')
 
   // The result splits into the sorted features again. Without these steps, the search is slow.
