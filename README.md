@@ -85,23 +85,30 @@ even by an empty input.**
 **Layout** is always mended, and reported once as `OUT: mended layout`. Byte-order marks at a line's
 start and all CRs at its end go. Each sentence is followed by one empty line, and no other line is blank.
 
-Three more mends are tried on each sentence, in this order. It takes them only if it then passes.
-Otherwise its lines are copied byte for byte, apart from layout.
-1. **IDs,** if they're out of place. Lines never move. Words are numbered from 1, and the empty nodes
+Four more mends are tried on each sentence, in this order. It takes them only if it then passes.
+Otherwise its lines are copied byte for byte, apart from layout. They're reported at the sentence's
+first line, as in `out.conllu:5: mended sent_id, spacing`. All line numbers are OUT's.
+1. **sent_id,** if there's no `# sent_id =` comment. The line `# sent_id = sN` goes directly before the
+   `# text` comment. N is the sentence's place in the file, from 1, counting those that fail too. This
+   is the only line, other than a blank one, that mending adds. A sent_id comment that's there is never
+   changed or added to, even if it's empty or has a space in its name. **A sentence is left for you to
+   name if `sN` is taken,** by any earlier sentence or by a later one that passes with no mend but
+   layout. Any other later sentence that's called `sN` is reported for repeating the new name.
+2. **IDs,** if they're out of place. Lines never move. Words are numbered from 1, and the empty nodes
    after word n become n.1, n.2 and so on. Each HEAD, both ends of each range and the head of each
    DEPS item follow the node that they named, and DEPS is then sorted by head. Nothing is renumbered
    if an ID occurs twice, or if one of those references names no node. So give a new word any number
    that its sentence doesn't use, such as 99. **IDs that are mentioned in MISC or in comments stay as
    they are,** so check those by hand.
-2. **FEATS,** if only the order is wrong. The features are sorted, and so are each one's values.
-3. **Spacing,** if the text is the written tokens with one plain space or none between each two. A
+3. **FEATS,** if only the order is wrong. The features are sorted, and so are each one's values.
+4. **Spacing,** if the text is the written tokens with one plain space or none between each two. A
    token whose spacing is wrong loses its `SpaceAfter=` items, and gets `SpaceAfter=No` last if no
    space follows it. The last token, words inside a range and empty nodes are left alone.
 
 OUT is replaced in one step, once all the input has been read, so it's never left half written. Until
-then the copy is held in memory, which takes about as much as the file's size. If the disk reports an
-error after that step, the old contents are put back, as far as the disk allows. OUT is saved before
-its trees are printed, and stays saved if they can't be.
+then the copy is held in memory, which takes about as much as the file's size, or about twice that
+if a sent_id is missing. If the disk reports an error after that step, the old contents are put back,
+as far as the disk allows. OUT is saved before its trees are printed, and stays saved if they can't be.
 
 ## What's proved, and what's tested
 **Splitting a file.** Proved, for each line that's read:
@@ -139,7 +146,9 @@ Only tested: writing a label from that word, ID and range, printing each row wit
 and where the bars go.
 
 **Mending.** Proved, for each sentence, of its lines once their layout is mended:
-- It adds to the copy as many lines as it has, in the same order, and then one empty line. Comments,
+- It gains one line at most, and only if it had no sent_id. That's a `# sent_id` comment directly before
+  its text, and the name is never that of a later sentence that passes as it is.
+- It adds to the copy just that and its own lines, in the same order, and then one empty line. Comments,
   forms, lemmas, tags and each DEPREL are the same, byte for byte. FEATS has the same names with the
   same values, and MISC has the same items in the same order, apart from `SpaceAfter=`, `_` and empty
   ones. A HEAD of 0 stays 0, and a HEAD that was the ID of a line is still the ID of that line.
@@ -147,9 +156,9 @@ and where the bars go.
   checked for each sentence before it takes its mends.
 
 Only tested: keeping track of the sent_ids that have been used; that a sentence which can be mended
-is, and just as described above; all that happens to DEPS and to the ends of ranges; dropping the
-CRs; the report of what was mended; and that over a whole file, a correct sentence still passes and
-mending OUT again changes nothing.
+is, and just as described above; the number in a new name; all that happens to DEPS and to the ends of
+ranges; dropping the CRs; the report of what was mended; and that over a whole file, every sentence
+reaches OUT, a correct one still passes and mending OUT again changes nothing.
 
 **The whole command.** Proved:
 - It changes files only through Stet's atomic save, and only after it has read an input to its end.
