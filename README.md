@@ -115,8 +115,8 @@ as far as the disk allows. OUT is saved before its trees are printed, and stays 
 - No line that isn't blank is lost, repeated or moved, and each keeps its true number, from 1.
 - A blank line ends its sentence. Any other ends one exactly where the rule for a missing blank line
   says.
-- A line gets as many mistakes of layout as it has, and a missing blank line adds exactly one, at
-  its comment. None is lost, and where a blank line is missing, each goes with its own sentence.
+- Each mistake of layout is counted once, at its own line, though CR LF counts only once per file.
+  A missing blank line is one mistake, at the comment that starts the new sentence.
 
 Only tested: that over a whole file a missing blank line changes nothing else.
 
@@ -145,23 +145,28 @@ lines is blamed for its text, its tree, its sent_id or a missing or repeated com
 Only tested: writing a label from that word, ID and range, printing each row with its own label,
 and where the bars go.
 
-**Mending.** Proved, for each sentence, of its lines once their layout is mended:
-- It gains one line at most, and only if it had no sent_id. That's a `# sent_id` comment directly before
-  its text, and the name is never that of a later sentence that passes as it is.
-- It adds to the copy just that and its own lines, in the same order, and then one empty line. Comments,
-  forms, lemmas, tags and each DEPREL are the same, byte for byte. FEATS has the same names with the
-  same values, and MISC has the same items in the same order, apart from `SpaceAfter=`, `_` and empty
-  ones. A HEAD of 0 stays 0, and a HEAD that was the ID of a line is still the ID of that line.
-- If it would pass as it is, its lines are unchanged. If they're changed, it then passes, which is
+**Mending.** These proofs start from a sentence whose layout is already mended, so they don't show that
+mending layout is harmless. It can damage a UTF-16 or compressed file: see REVIEWS.md. Proved:
+- A sentence gains one line at most, and only if it had no sent_id. That's a `# sent_id` comment directly
+  before its text, and the name is never that of a later sentence that passes as it is.
+- Its own lines are all copied, in the same order, and one empty line follows them.
+- Comments, forms, lemmas, tags and each DEPREL are the same, byte for byte. FEATS has the same names
+  with the same values. MISC has the same items in the same order, apart from `SpaceAfter=`, `_` and
+  empty ones.
+- A HEAD of 0 stays 0, and a HEAD that was the ID of a line is still the ID of that line.
+- No mend is chosen for a sentence that would pass as it is. One that's mended then passes, which is
   checked for each sentence before it takes its mends.
 
-Only tested: keeping track of the sent_ids that have been used; that a sentence which can be mended
-is, and just as described above; the number in a new name; all that happens to DEPS and to the ends of
-ranges; dropping the CRs; the report of what was mended; and that over a whole file, every sentence
-reaches OUT, a correct one still passes and mending OUT again changes nothing.
+Only tested:
+- that a sentence which can be mended is, and just as described above
+- the number in a new name, and keeping track of the sent_ids that have been used
+- all that happens to DEPS and to the ends of ranges
+- dropping the CRs, and the report of what was mended
+- that every sentence reaches OUT, and that mending OUT again changes nothing
+- that a sentence which passed in the input still passes in OUT. REVIEWS.md has a case where it doesn't.
 
 **The whole command.** Proved:
-- It changes files only through Stet's atomic save, and only after it has read an input to its end.
+- It changes files only through Stet's atomic save, which replaces a file in one step.
 - A run that names no input, as a file or as `-`, never creates or changes a file.
 - No line that it prints has a control character or a mark of direction. The help and the report of
   a wrong option are left out of that proof, and only the report is tested for it.
@@ -174,5 +179,8 @@ judges each sentence of each file, prints the results, and sets the summary and 
 command is compared with a simple model on generated files. It's also run on a million words and on
 sentences of 200,000, and what it draws of those is read back and compared with the file. `--fix` has
 to undo generated slips exactly, also at those sizes. That OUT is whole or as it was is tested with a
-kill, a power cut and a failing disk at each file operation. It's also only tested that `--fix` reads
-the input that was named, and that with none it exits with 2 and leaves standard input unread.
+kill, a power cut and a failing disk at each file operation.
+
+It's proved that `--fix` saves only after its reading has ended without reporting a failure. That it has
+then read all of the input that was named is only tested. So is that, with no input named, it exits with 2
+and leaves standard input unread.
