@@ -61,3 +61,52 @@ I saw each of these. They're documented or could be meant, but could hurt a user
    second into a run on a million words was overwritten by the mended old one. The run exited with 0.
 5. **Should a file that ends in the middle of a line be mended?** One cut off at `Gloss=hel`, in its last
    word's MISC, gets `mended layout` and exits with 0, so no sign of the cut is left.
+
+## 2027-01-07, of commit 39a0893
+I found no new bug. The code hasn't changed since the review above, and both of its bugs still happen.
+
+### What I tried
+- **Drawings:** 20,000 random trees of up to 150 words, with ranges, empty nodes and forms that look like
+  branches or labels. All matched a separate model byte for byte, bars and labels included, with and
+  without `--fix`. A tree 20,000 words deep was drawn in under 2 seconds.
+- **Unicode:** 702,751 forms, with nearly every character of Unicode 14 and random runs of combining marks
+  and jamo. Each verdict on NFC and whitespace agreed with Python's, and no control code was printed. A
+  form of 100 MB, or of 400,000 marks, took under 5 seconds. Mending in place left files in Latin-1,
+  Windows-1251, Shift JIS, GBK and Big5 as they were.
+- **Interrupted and slow runs:** Ctrl-C and other signals while reading, a terminal that hangs up, and a
+  limit on file size each left OUT as it was. Nothing was lost in pipes that don't block or that stall
+  for two minutes, or from a named pipe whose writer came late.
+- **Saving and options:** mode, owner, extended attributes, names of 255 bytes, links into other folders,
+  an OUT that looks like an option, and 5,000 files in one run. Mending in place leaves a file's other
+  hard links with the old contents.
+- **Memory:** `--fix` took 41 MB for 30 MB of 20-word sentences, and 77 MB with no sent_ids. A million
+  one-word sentences took 3 and 6 times their file's size, which is more than README.md suggests.
+
+### For the owner to decide
+These follow the five above. I saw each, and each keeps the rules as they're written, but could hurt a user.
+
+6. **Should NUL bytes be a mistake?** A crash or a bad copy can leave a block of zeros in a file. If that
+   starts in one comment and ends in another, it can read as one long comment, and the file passes with
+   sentences missing. This says `990 of 990 sentences passed, 0 mistakes`, and exits with 0:
+
+       for i in $(seq 1000); do
+         printf '# sent_id = %d\n# text = Hi\n1\tHi\t_\tX\t_\t_\t0\troot\t_\t_\n\n' $i
+       done > z.conllu
+       dd if=/dev/zero of=z.conllu bs=512 seek=5 count=1 conv=notrunc
+       tmp/main -q z.conllu
+
+   In 3,000 renamed copies of examples/valid.conllu, I zeroed 499 blocks of 4 KB, one at a time. The
+   file passed for 33 of them.
+7. **Should `--fix` rename a sentence whose sent_id has run into the line before?** `cat` does that when
+   the first file has no final line end:
+
+       printf '# sent_id = a\n# text = Hi\n1\tHi\t_\tX\t_\t_\t0\troot\t_\t_' > a.conllu
+       printf '# sent_id = news-7\n# text = Yo\n1\tYo\t_\tX\t_\t_\t0\troot\t_\t_\n\n' > b.conllu
+       cat a.conllu b.conllu | tmp/main -q --fix all.conllu -
+
+   A plain check reports the missing sent_id. `--fix` says `mended layout` and `mended sent_id`, and exits
+   with 0. `news-7` is now called `s2`, and the MISC of "Hi" is `_# sent_id = news-7`, which passes.
+8. **Should a no-break space between tokens fail a sentence?** NOTES.md says that it does, but French
+   often has one before `!`, `?` and `:`. With one in `# text = Oui !`, the mistake is `token "Oui" lacks
+   SpaceAfter=No`. Adding that only moves the mistake to `!`, and neither `SpacesAfter=\u00A0` nor `--fix`
+   helps. The user has to change the text, and the message doesn't say so.
