@@ -1037,3 +1037,56 @@ test "--fix leaves OUT as it was whenever the disk makes it fail" with scenarios
     expect read_file("bad") == if result.exit_code == 0 { good } else { bad }
   })
 }
+
+const not_utf8 = "the line isn't valid UTF-8"
+
+fn refusal(place: Str, problem: Str) -> CommandResult {
+  CommandResult {
+    exit_code: 2,
+    stderr: "{place}: {problem}, so --fix refuses this input and writes nothing\n",
+  }
+}
+
+// Checks that --fix refuses this input, named or piped, and neither creates nor changes a file.
+fn expect_refused(input: [u8], line: Int, problem: Str) {
+  write_file("t", input)
+  expect run_command("--fix t t") == refusal("t:{line}", problem)
+  expect run_command("--fix new t") == refusal("t:{line}", problem)
+  expect run_command("--fix good -", input: input) == refusal("<stdin>:{line}", problem)
+  expect read_file_bytes("t") == input and read_file("new") is none and read_file("good") == good
+}
+
+// Little-endian, for characters below U+10000.
+fn utf16(text: Str) -> List<u8> {
+  var bytes = List<u8>()
+  for char in text.chars { bytes.put_le16(u16(Int(char))) }
+  bytes
+}
+
+test "--fix refuses a UTF-16 or compressed file" with scenarios {
+  punjabi = utf16("\u{feff}{named("a", "ਆਉ")}".replace("\n", "\r\n"))
+  gzip_start: List<u8> = [0x1f, 0x8b, 8, 0, 0, 0, 0, 0, 0, 3, 0x53, '\r', '\n', '\n', '\n', 0xce]
+  with_tool(() => expect_refused(each(punjabi, gzip_start), 1, not_utf8))
+}
+
+test "--fix gives just the first damaged line, by its number in the input" with scenarios {
+  input = concat(["\n\n", unnamed("Hi"), "# caf", [0xe9], "\n# ", [0xff], "\n\n", [0xff]])
+  with_tool(() => expect_refused(input, 6, not_utf8))
+}
+
+test "--fix doesn't take text that isn't in NFC for damage" with scenarios {
+  file = "# cafe\u{301}\n{good}"
+  with_tool(
+    () => expect_fix(
+      "\n{file}",
+      file,
+      "",
+      [
+        "t: mended layout",
+        "t:1: the line isn't in Unicode's composed form (NFC)",
+        "0 of 1 sentence passed, 1 mistake",
+      ],
+      exit_code: 1,
+    )
+  )
+}
