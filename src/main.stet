@@ -8,6 +8,7 @@ must only panic explicitly
 import cli
 import io
 import ./blocks { Block, Splitter }
+import ./damage { is_damaged }
 import ./drawing { draw }
 import ./mended_file { MendedFile }
 import ./mistake { is_harmless, printable }
@@ -24,6 +25,13 @@ claim never uses Log except [io.print_error, cli.read, cli.report]
 // A file is only ever written by an atomic save, once the whole input has been read.
 claim never uses files except [files.read, io.save_with]
 claim before io.save_with(_, _, _) { for_each_block returned _ }
+
+// Nothing is saved if any line that was read for mending is damaged.
+claim before io.save_with(_, _, _) {
+  every MendedFile.add(_, block) returned _ {
+    every line in block.lines { not is_damaged(line) }
+  }
+}
 
 // A run that names no input never creates or changes a file.
 claim before io.save_with(_, _, _) {

@@ -937,8 +937,21 @@ fn without_new_names(out: [u8], report: Str) -> List<u8> {
   kept.join("\n")
 }
 
+// Says what's damaged about a line, by the rule in README.md.
+fn damage_of(raw: [u8]) -> Str? {
+  if raw.utf8() is none { not_utf8 } else { none }
+}
+
 // Checks what has to hold of --fix, whatever its input is.
 fn expect_safe_fix(input: [u8]) {
+  for at, raw in input.split('\n').list() {
+    if damage_of(raw) is some(problem) {
+      expect_refused(input, at + 1, problem)
+      expect run_command("t").stderr.contains("t:{at + 1}: {problem}\n")
+      return
+    }
+  }
+
   fixed = run_command("--fix out -", input: input)
   out = read_file_bytes("out") else panic("OUT is written")
   expect analysis_in(without_new_names(out, fixed.stderr)) == analysis_in(input)
@@ -961,10 +974,14 @@ test "--fix is safe on lines in any order, and puts blank lines where the rule s
   marked_lines: List<u8>,
 ) with scenarios {
   files = joins.files_of(joins.rows_of(pieces))
+  marked = joins.with_marks(files.joined, marked_lines.map(line => Int(line)))
   with_tool(() => {
-    expect_safe_fix(joins.with_marks(files.joined, marked_lines.map(line => Int(line))))
+    if marked.has(0xff) { expect_safe_fix(marked) }
+
+    // That was refused. With a letter in place of each wrong byte, the same lines are mended.
+    expect_safe_fix(marked.replace([0xff], "x"))
     expect not run_command("out").stderr.contains(missing_blank)
-    expect run_command("--fix other -", input: files.mended).exit_code < 2
+    expect run_command("--fix other -", input: files.mended.replace([0xff], "x")).exit_code < 2
     expect read_file_bytes("other") == read_file_bytes("out")
   })
 }
@@ -978,6 +995,13 @@ test "--fix is safe on slips with one byte changed, or cut short" (
   at = Int(position) % input.size
   if new_byte is some(byte) { input[at] = byte } else { input.truncate(at) }
   with_tool(() => expect_safe_fix(input))
+}
+
+test "--fix is safe on a file with any bytes put into it" (position: u16, bytes: List<u8>)
+    with scenarios {
+  file = concat([valid_example, mistakes_example])
+  at = Int(position) % (file.size + 1)
+  with_tool(() => expect_safe_fix(concat([file[..at], bytes, file[at..]])))
 }
 
 table Fault | features: Str {
