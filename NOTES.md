@@ -35,6 +35,8 @@
     for byte and in their order.
 15. Numbering sentences has no effect on the answers or the OUT of a file in which every sentence has
     a sent_id comment.
+16. If my input has a damaged line, `--fix` creates and changes no file, and checking never passes that
+    line's sentence.
 
 ## Other rules
 - "The core format" in SPEC.md is CoNLL-U in Universal Dependencies v2.
@@ -74,5 +76,6 @@
 - In mending spacing, an empty MISC has no items, and one that's left empty becomes `_`.
 - The mends are reported once OUT is saved, before its mistakes, with OUT's line numbers. If the input
   can't be read or OUT can't be written, that one message is all that's printed.
+- `--fix` stops reading at the end of the first sentence that has a damaged line.
 - OUT can't be a pipe or a terminal, which can't be written whole or not at all. `/dev/null` is
   allowed, and shows what a run would do. If OUT is a symbolic link, the file behind it is replaced.

@@ -9,9 +9,9 @@ draws the valid sentences as trees.
     tmp/main [-q] --fix FILE FILE   # mends FILE in place
 
 Trees go to standard output, and `-q` leaves them out. Mistakes and a summary go to standard error.
-It exits with 0 if there are no mistakes, 1 if there are, and 2 for an unreadable file, an OUT that
-can't be written or a wrong option. If the trees can't be written, it exits with 101, or with 141 if
-their pipe was closed.
+It exits with 0 if there are no mistakes, 1 if there are, and 2 for an unreadable file, a damaged input
+to `--fix`, an OUT that can't be written or a wrong option. If the trees can't be written, it exits with
+101, or with 141 if their pipe was closed.
 
     $ tmp/main examples/valid.conllu
     # es-1: Vengo del mar azul.
@@ -81,6 +81,15 @@ To mend a file in place, name it twice:
 The input has to be named. `--fix OUT` alone is a wrong option, which exits with 2 at once, without
 reading standard input or touching any file. **Once an input is named, OUT is replaced without asking,
 even by an empty input.**
+
+**A damaged input is refused.** `--fix` then exits with 2, neither creates nor changes OUT, and prints
+just one message, which gives the first damaged line of the input:
+
+    $ tmp/main --fix train.conllu.gz train.conllu.gz
+    train.conllu.gz:1: the line isn't valid UTF-8, so --fix refuses this input and writes nothing
+
+A line is damaged if it isn't valid UTF-8, as in a UTF-16 or compressed file. Text that merely isn't in
+NFC isn't damaged.
 
 **Layout** is always mended, and reported once as `OUT: mended layout`. Byte-order marks at a line's
 start and all CRs at its end go. Each sentence is followed by one empty line, and no other line is blank.

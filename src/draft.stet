@@ -1,6 +1,7 @@
 // Reads a sentence's lines one by one, before any rule about the whole sentence is checked.
 import unicode
 import ./blocks { Line, numbers_of }
+import ./damage { Damage }
 import ./mistake { Mistake, adds_only_at, is_blamed }
 import ./node { Node, is_correct_node, lacks_head, lines_of, node_on, parse_node }
 
@@ -151,7 +152,7 @@ pub fn read_draft(lines: [Line], edit mistakes: List<Mistake>) -> Draft {
     }
 
     text = bytes.utf8() else {
-      mistakes.push(Mistake { line, message: "the line isn't valid UTF-8" })
+      mistakes.push(Mistake { line, message: Damage.not_utf8.message })
       draft.is_complete = false
       continue
     }

@@ -8,7 +8,7 @@ must only panic explicitly
 import cli
 import io
 import ./blocks { Block, Splitter }
-import ./damage { is_damaged }
+import ./damage { DamagedLine, is_damaged }
 import ./drawing { draw }
 import ./mended_file { MendedFile }
 import ./mistake { is_harmless, printable }
@@ -28,9 +28,10 @@ claim before io.save_with(_, _, _) { for_each_block returned _ }
 
 // Nothing is saved if any line that was read for mending is damaged.
 claim before io.save_with(_, _, _) {
-  every MendedFile.add(_, block) returned _ {
-    every line in block.lines { not is_damaged(line) }
-  }
+  MendedFile.add never failed
+    and every MendedFile.add(_, block) returned _ {
+      every line in block.lines { not is_damaged(line) }
+    }
 }
 
 // A run that names no input never creates or changes a file.
@@ -80,7 +81,7 @@ fn Tally.exit_code(self) -> u8 {
 
 fn tell(message: Str) { io.print_error(printable(message)) }
 
-fn for_each_block(path: Path?, handle: fn(Block)) {
+fn for_each_block<E>(path: Path?, handle: fn(Block) fails E) {
   var input = io.reader_or_stdin(path), splitter = Splitter()
 
   // `each_line` would hide a CR or a byte-order mark, which are mistakes in this format.
@@ -126,19 +127,29 @@ fn fix_file(input: Path?, out: cli.File, is_quiet: Bool, edit tally: Tally) {
 
 const stdin_name = "<stdin>"
 
+fn name_of(file: cli.FileOrDash) -> Text { file.file()?.text() else stdin_name }
+
+fn refusal_of(file: cli.FileOrDash, line: DamagedLine) -> Text {
+  "{name_of(file)}:{line.number}: {line.damage.message}, so --fix refuses this input and writes nothing"
+}
+
 fn main() -> u8 {
   options = cli.read<Options>("conllu") catch e { return cli.report(e) }
   var tally = Tally {}
   if options.fix is some(out) {
-    fix_file(options.files[0].path(), out, options.quiet, edit tally) catch e {
-      tell("conllu: {e}")
+    file = options.files[0]
+    fix_file(file.path(), out, options.quiet, edit tally) catch e {
+      match e {
+        DamagedLine(line) => tell(refusal_of(file, line))
+        io.Error(error) => tell("conllu: {error}")
+      }
+
       return 2
     }
   } else {
     if options.files.is_empty() { check_file(none, stdin_name, options.quiet, edit tally) }
     for file in options.files {
-      name = file.file()?.text() else stdin_name
-      check_file(file.path(), name, options.quiet, edit tally)
+      check_file(file.path(), name_of(file), options.quiet, edit tally)
     }
   }
 

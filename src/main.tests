@@ -425,22 +425,16 @@ test "--fix makes an empty file of one with no sentences" with scenarios {
 }
 
 test "--fix copies a failing sentence's bytes, and reports it by OUT's lines" with scenarios {
-  damaged = concat(["# a\r\u{feff} ", [0xff], " "])
+  wrong = "# a\r\u{feff} \u{1} "
   with_tool(() => {
-    expect run_command("--fix out -", input: concat([
-      "\n\n",
-      tabbed(hi),
-      damaged,
-      "\r\n",
-      tabbed(yo),
-    ]))
+    expect run_command("--fix out -", input: "\n\n{tabbed(hi)}{wrong}\r\n{tabbed(yo)}")
       == CommandResult {
         exit_code: 1,
         stdout: hi_tree,
-        stderr: "out: mended layout\nout:5: the line isn't valid UTF-8\n1 of 2 sentences passed, 1 mistake\n",
+        stderr: "out: mended layout\nout:5: the line has a carriage return inside it\n1 of 2 sentences passed, 1 mistake\n",
       }
 
-    expect read_file_bytes("out") == concat([tabbed(hi), "\n", damaged, "\n", tabbed(yo), "\n"])
+    expect read_file("out") == "{tabbed(hi)}\n{wrong}\n{tabbed(yo)}\n"
   })
 }
 

@@ -1,6 +1,7 @@
 // Builds the mended copy of a file, a block at a time.
 import ./analysis { is_safely_mended, keeps_analysis }
 import ./blocks { Block, Line, Splitter }
+import ./damage { first_damaged, is_damaged }
 import ./mending { Mend, mend_sentence }
 import ./naming { has_name, passes_as, passing_names }
 import ./validator { Validator }
@@ -67,9 +68,12 @@ fn MendedFile.write_mended(edit self, lines: [Line], reserved: Set<Text>) -> Lis
 }
 
 pub fn MendedFile.add(edit self, block: Block) {
-  // A sentence either waits its turn, or adds its lines, with their analysis, and then one empty
-  // line. Nothing else is added.
-  claim if block.lines.is_empty() {
+  // A block is refused just if it has a damaged line.
+  claim fails == any line in block.lines { is_damaged(line) }
+
+  // Any other sentence either waits its turn, or adds its lines, with their analysis, and then one
+  // empty line. Nothing else is added.
+  claim if fails or block.lines.is_empty() {
     @bytes == old @bytes and @waiting == old @waiting
   } else if (old @waiting).is_empty() and has_name(block.lines.map(without_crs)) {
     @waiting.is_empty() and any written: List<Line> {
@@ -80,6 +84,7 @@ pub fn MendedFile.add(edit self, block: Block) {
     @bytes == old @bytes and @waiting == old @waiting + [block.lines.map(without_crs)]
   }
 
+  if first_damaged(block.lines) is some(line) { fail line }
   if not block.mistakes.is_empty() { @has_new_layout = true }
   if block.lines.is_empty() { return }
 
