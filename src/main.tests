@@ -1108,3 +1108,24 @@ test "--fix doesn't take text that isn't in NFC for damage" with scenarios {
     )
   )
 }
+
+const has_nul = "the line has a NUL byte"
+
+test "a NUL byte fails its sentence, even in a comment, and --fix refuses the file" with scenarios {
+  unsorted = named("a", "Hi").replace("_\t0", "Number=Sing|Case=Nom\t0")
+  input = "{unsorted}# note = x\u{0}\u{0}\u{0}\u{0}y\n{named("b", "Yo")}{named("c", "Oh")}"
+  report = """
+    <stdin>:3: FEATS must list "Case" before "Number"
+    <stdin>:5: {has_nul}
+    1 of 3 sentences passed, 2 mistakes
+    """
+  with_tool(() => {
+    expect run_command("", input: input)
+      == CommandResult { exit_code: 1, stdout: tree_of("c", "Oh"), stderr: "{report}\n" }
+    expect_refused(input, 5, has_nul)
+  })
+}
+
+test "--fix refuses UTF-16 that happens to be valid UTF-8" with scenarios {
+  with_tool(() => expect_refused(utf16(named("a", "Hi").replace("\n", "\r\n")), 1, has_nul))
+}
