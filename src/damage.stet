@@ -7,7 +7,7 @@ pub table Damage | message: Str {
 
 pub data DamagedLine { number: Int, damage: Damage }
 
-pub spec fn is_damaged(line: Line) -> Bool { not is_utf8(line.bytes) }
+pub spec fn is_damaged(line: Line) -> Bool { not is_utf8(line.bytes) or line.bytes.has(0) }
 
 fn damage_in(line: Line) -> Damage? {
   claim (result is not none) == is_damaged(line)

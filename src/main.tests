@@ -933,7 +933,10 @@ fn without_new_names(out: [u8], report: Str) -> List<u8> {
 
 // Says what's damaged about a line, by the rule in README.md.
 fn damage_of(raw: [u8]) -> Str? {
-  if raw.utf8() is none { not_utf8 } else { none }
+  if raw.utf8() is none { return not_utf8 }
+  if raw.has(0) { return has_nul }
+
+  none
 }
 
 // Checks what has to hold of --fix, whatever its input is.
@@ -996,6 +999,16 @@ test "--fix is safe on a file with any bytes put into it" (position: u16, bytes:
   file = concat([valid_example, mistakes_example])
   at = Int(position) % (file.size + 1)
   with_tool(() => expect_safe_fix(concat([file[..at], bytes, file[at..]])))
+}
+
+test "zeros over any part of a correct file are noticed" (position: u16, size: u8) with scenarios {
+  var input = copy valid_example
+  start = Int(position) % input.size
+  for at in start..min(start + Int(size) + 1, input.size) { input[at] = 0 }
+  with_tool(() => {
+    expect run_command("", input: input).exit_code == 1
+    expect_safe_fix(input)
+  })
 }
 
 table Fault | features: Str {

@@ -1,5 +1,6 @@
 // Judges the blocks of a file.
 import ./blocks { Block, Line, numbers_of }
+import ./damage { is_damaged }
 import ./draft {
   Comment, are_correct_lines, comments_of, has_one, is_correct_line, is_readable, nodes_of,
   read_draft, value_of,
@@ -95,6 +96,13 @@ pub fn Validator.judge(edit self, block: Block) -> Report {
   // A line that's wrong by itself is blamed by its own number.
   claim every at, line in block.lines {
     is_correct_line(line, block.lines[..at]) or is_blamed(line.number, result.mistakes)
+  }
+
+  // A damaged line is never passed over: it's blamed, and its sentence fails.
+  claim every line in block.lines {
+    if is_damaged(line) {
+      result.verdict is :failed and is_blamed(line.number, result.mistakes)
+    }
   }
 
   // The mistakes of layout are all passed on, and every other is at one of the sentence's lines.
