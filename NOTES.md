@@ -63,6 +63,8 @@
   missing comments, the IDs, the text and the tree. After the first ID that's out of order, it's the
   other IDs, the text and the tree. After a HEAD that isn't a number, it's the tree. In a sentence
   with no words, it's a missing or repeated text comment, the IDs, the text and the tree.
+- A line with a NUL byte can't be read, like one that isn't UTF-8, so it gets no other mistake but
+  those of layout. A line with both faults is reported as not UTF-8.
 - A sent_id can't be empty or contain whitespace, and counts as used even if its sentence fails.
 - Control and direction characters are printed as in `<U+001B>`. Messages do the same for invisible
   characters and unusual spaces.

@@ -41,8 +41,8 @@ to `--fix`, an OUT that can't be written or a wrong option. If the trees can't b
 A word inside a range shows its written token in brackets. Empty nodes aren't drawn.
 
 ## What it checks
-- **Layout:** UTF-8 in NFC, LF line ends, no byte-order mark at the start of any line, and one blank
-  line after each sentence.
+- **Layout:** UTF-8 in NFC, no NUL byte, LF line ends, no byte-order mark at the start of any line, and
+  one blank line after each sentence.
 - **Comments:** they come first, with one `# sent_id` that's unique in the file, and one `# text`.
 - **Columns:** ten, none empty, with spaces only inside FORM, LEMMA and MISC. UPOS and DEPREL are
   universal labels, and FEATS is well formed and sorted. A range has only a FORM, MISC and perhaps
@@ -88,8 +88,8 @@ just one message, which gives the first damaged line of the input:
     $ tmp/main --fix train.conllu.gz train.conllu.gz
     train.conllu.gz:1: the line isn't valid UTF-8, so --fix refuses this input and writes nothing
 
-A line is damaged if it isn't valid UTF-8, as in a UTF-16 or compressed file. Text that merely isn't in
-NFC isn't damaged.
+A line is damaged if it isn't valid UTF-8, as in a UTF-16 or compressed file, or if it has a NUL byte.
+Text that merely isn't in NFC isn't damaged.
 
 **Layout** is always mended, and reported once as `OUT: mended layout`. Byte-order marks at a line's
 start and all CRs at its end go. Each sentence is followed by one empty line, and no other line is blank.
@@ -130,8 +130,8 @@ as far as the disk allows. OUT is saved before its trees are printed, and stays 
 Only tested: that over a whole file a missing blank line changes nothing else.
 
 **Judging a sentence.** Proved, from the bytes of its lines:
-- It passes if and only if its lines are UTF-8 in NFC with no CR inside, and it meets every rule
-  above for comments, columns, IDs, text and tree. All that other sentences can change is whether
+- It passes if and only if its lines are UTF-8 in NFC with no NUL or CR inside, and it meets every
+  rule above for comments, columns, IDs, text and tree. All that other sentences can change is whether
   its sent_id has been used.
 - The sentence that passed has the sent_id, text, IDs, forms, tags, heads, relations and
   `SpaceAfter=No` that its lines have. So its written tokens reproduce its text comment, it has one

@@ -1,7 +1,7 @@
 // Reads a sentence's lines one by one, before any rule about the whole sentence is checked.
 import unicode
 import ./blocks { Line, numbers_of }
-import ./damage { Damage }
+import ./damage { as_text, is_text }
 import ./mistake { Mistake, adds_only_at, is_blamed }
 import ./node { Node, is_correct_node, lacks_head, lines_of, node_on, parse_node }
 
@@ -32,7 +32,7 @@ spec fn comment_on(line: Int, body: [u8]) -> Comment? {
 }
 
 pub spec fn comment_of(line: Line) -> Comment? {
-  if line.bytes.starts_with("#") and is_utf8(line.bytes) {
+  if line.bytes.starts_with("#") and is_text(line.bytes) {
     comment_on(line.number, line.bytes[1..])
   } else {
     none
@@ -40,7 +40,9 @@ pub spec fn comment_of(line: Line) -> Comment? {
 }
 
 pub spec fn node_of(line: Line) -> Node? {
-  if line.bytes.starts_with("#") { none } else { node_on(line.number, try line.bytes.utf8()) }
+  if line.bytes.starts_with("#") or not is_text(line.bytes) { return none }
+
+  node_on(line.number, try line.bytes.utf8())
 }
 
 pub spec fn comments_of(lines: [Line]) -> [Comment] { lines.filter_map(line => comment_of(line)) }
@@ -56,7 +58,7 @@ pub spec fn value_of(key: Str, lines: [Line]) -> Text? {
 }
 
 pub spec fn is_readable(line: Line) -> Bool {
-  is_utf8(line.bytes) and (line.bytes.starts_with("#") or node_of(line) is not none)
+  is_text(line.bytes) and (line.bytes.starts_with("#") or node_of(line) is not none)
 }
 
 spec fn is_well_encoded(text: Str) -> Bool {
@@ -66,7 +68,8 @@ spec fn is_well_encoded(text: Str) -> Bool {
 // All the rules that are about one line, given the lines of its sentence that are `before` it.
 pub spec fn is_correct_line(line: Line, before: [Line]) -> Bool {
   text = line.bytes.utf8() else return false
-  is_well_encoded(text)
+  is_text(line.bytes)
+    and is_well_encoded(text)
     and if line.bytes.starts_with("#") {
       nodes_of(before).is_empty()
     } else {
@@ -89,7 +92,8 @@ fn parse_comment(line: Int, body: Str) -> Comment? {
 fn has_key(line: Line, key: Str) -> Bool {
   claim result == (comment_of(line)?.key == key)
 
-  body = line.bytes.utf8()?.strip_prefix("#") else return false
+  text = as_text(line.bytes) catch _ { return false }
+  body = text.strip_prefix("#") else return false
   parse_comment(line.number, body)?.key == key
 }
 
@@ -151,8 +155,8 @@ pub fn read_draft(lines: [Line], edit mistakes: List<Mistake>) -> Draft {
       }
     }
 
-    text = bytes.utf8() else {
-      mistakes.push(Mistake { line, message: Damage.not_utf8.message })
+    text = as_text(bytes) catch damage {
+      mistakes.push(Mistake { line, message: damage.message })
       draft.is_complete = false
       continue
     }

@@ -29,9 +29,17 @@ test "lines are UTF-8, in NFC" {
   ]
 }
 
+test "of the other control codes, only NUL is a mistake" {
+  code = u8(each(0..=0x1f))
+  if code is '\n' | '\r' { return }
+
+  expect read([['#', code, 'a']]).1 == if code == 0 { ["1: the line has a NUL byte"] } else { [] }
+}
+
 test "a line that can't be read leaves the draft incomplete" {
   expect not read([word, "2 words"]).0.is_complete
   expect not read([word, [0xff]]).0.is_complete
+  expect not read([word.replace("go", "g\u{0}")]).0.is_complete
 }
 
 test "a comment isn't called missing if it may be on an unreadable line" {
