@@ -1142,3 +1142,22 @@ test "a NUL byte fails its sentence, even in a comment, and --fix refuses the fi
 test "--fix refuses UTF-16 that happens to be valid UTF-8" with scenarios {
   with_tool(() => expect_refused(utf16(named("a", "Hi").replace("\n", "\r\n")), 1, has_nul))
 }
+
+const run_in = "a comment has run into this line's MISC (were two files joined?)"
+
+test "--fix refuses joined files in which a sent_id has run into the last word" with scenarios {
+  input = named("a", "Hi").trim_suffix("\n\n") + named("news-7", "Yo")
+  with_tool(() => expect_refused(input, 3, run_in))
+}
+
+test "a newdoc that has run into a word fails its sentence, and no other # does" with scenarios {
+  second = yo.replace("root _ _", "root _ Gloss=#~of|Tag=#newdoc")
+  with_tool(
+    () => expect_report(
+      "{hi.trim_suffix("\n")}#~newdoc~id~=~d\n{second}",
+      yo_tree,
+      ["3: {run_in}", "4: {missing_blank}"],
+      "1 of 2 sentences passed, 2 mistakes",
+    )
+  )
+}
