@@ -1,5 +1,7 @@
 // Finds the lines which show that a file is damaged, so that mending it could only do harm.
 import ./blocks { Line }
+import ./columns { column_of }
+import ./draft { node_of }
 
 pub table Damage | message: Str {
   not_utf8       | "the line isn't valid UTF-8"
@@ -10,7 +12,15 @@ pub data DamagedLine { number: Int, damage: Damage }
 
 pub spec fn is_text(bytes: [u8]) -> Bool { is_utf8(bytes) and not bytes.has(0) }
 
-pub spec fn is_damaged(line: Line) -> Bool { not is_text(line.bytes) }
+// Joining files leaves this if one had no final line end, and the next began with such a comment.
+pub spec fn holds_comment(misc: [u8]) -> Bool {
+  misc.contains("# sent_id") or misc.contains("# newdoc")
+}
+
+pub spec fn is_damaged(line: Line) -> Bool {
+  not is_text(line.bytes)
+    or (node_of(line) is not none and column_of(line, :misc) is some(misc) and holds_comment(misc))
+}
 
 pub fn as_text(bytes: [u8]) -> Str {
   claim fails == not is_text(bytes)

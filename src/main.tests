@@ -931,12 +931,29 @@ fn without_new_names(out: [u8], report: Str) -> List<u8> {
   kept.join("\n")
 }
 
+fn is_plain_number(digits: Str, least: Int) -> Bool {
+  digits.to_int() is some(number) and number >= least and "{number}" == digits
+}
+
+fn is_node_id(id: Str) -> Bool {
+  is_plain_number(id, 1)
+    or (id.cut('-') is (first, some(last))
+      and is_plain_number(first, 1)
+      and is_plain_number(last, 1))
+    or (id.cut('.') is (word, some(index))
+      and is_plain_number(word, 0)
+      and is_plain_number(index, 1))
+}
+
 // Says what's damaged about a line, by the rule in README.md.
 fn damage_of(raw: [u8]) -> Str? {
-  if raw.utf8() is none { return not_utf8 }
+  var line = raw.utf8() else return not_utf8
   if raw.has(0) { return has_nul }
 
-  none
+  while line.strip_prefix("\u{feff}") is some(rest) { line = rest }
+  [id, _, _, _, _, _, _, _, _, misc] = line.split('\t').list() else return none
+  has_comment = misc.contains("# sent_id") or misc.contains("# newdoc")
+  if is_node_id(id) and has_comment { run_in } else { none }
 }
 
 // Checks what has to hold of --fix, whatever its input is.
@@ -1008,6 +1025,36 @@ test "zeros over any part of a correct file are noticed" (position: u16, size: u
   with_tool(() => {
     expect run_command("", input: input).exit_code == 1
     expect_safe_fix(input)
+  })
+}
+
+table FileStart | text: Str {
+  sent_id       | ""
+  newdoc        | "# newdoc\n"
+  named_newdoc  | "# newdoc id = d\n"
+  marked        | "\u{feff}"
+}
+
+test "no node passes once the next file has run into it" (
+  first: model.Plan,
+  kept_nodes: u8,
+  second: model.Plan,
+  start: FileStart,
+  has_cr: Bool,
+) with scenarios {
+  // The first file ends after any of its nodes, with no LF.
+  lines = model.sample("a", first).lines
+  count = lines.size - Int(kept_nodes) % (lines.size - 2)
+  input = lines[..count].join("\n")
+    + (if has_cr { "\r" } else { "" })
+    + start.text
+    + model.sample("b", second).lines.join("\n")
+    + "\n\n"
+  with_tool(() => {
+    checked = run_command("", input: input)
+    expect checked.stderr.contains("<stdin>:{count}: {run_in}\n")
+    expect not checked.stdout.starts_with("# a:")
+    expect_refused(input, count, run_in)
   })
 }
 
