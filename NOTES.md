@@ -65,6 +65,8 @@
   with no words, it's a missing or repeated text comment, the IDs, the text and the tree.
 - A line with a NUL byte can't be read, like one that isn't UTF-8, so it gets no other mistake but
   those of layout. A line with both faults is reported as not UTF-8.
+- Only a line with ten columns and a well-formed ID has a MISC that a comment can run into. Any other
+  fails its sentence for its columns or its ID, and `--fix` doesn't refuse it.
 - A sent_id can't be empty or contain whitespace, and counts as used even if its sentence fails.
 - Control and direction characters are printed as in `<U+001B>`. Messages do the same for invisible
   characters and unusual spaces.

@@ -47,6 +47,9 @@ A word inside a range shows its written token in brackets. Empty nodes aren't dr
 - **Columns:** ten, none empty, with spaces only inside FORM, LEMMA and MISC. UPOS and DEPREL are
   universal labels, and FEATS is well formed and sorted. A range has only a FORM, MISC and perhaps
   `Typo=Yes`. An empty node has no HEAD or DEPREL.
+- **Joined files:** no word, range or empty node has `# sent_id` or `# newdoc`, spelled exactly so, in
+  its MISC. `cat` leaves that if a file has no final line end. Any other `#` is allowed in MISC, so
+  **other comments that run into a line aren't found.**
 - **IDs:** words count up from 1, a range stands right before its two or more words and overlaps no
   other, and the empty nodes after word n are n.1, n.2 and so on.
 - **Text:** the written tokens, with a space between them except after `SpaceAfter=No`, equal the text.
@@ -88,8 +91,8 @@ just one message, which gives the first damaged line of the input:
     $ tmp/main --fix train.conllu.gz train.conllu.gz
     train.conllu.gz:1: the line isn't valid UTF-8, so --fix refuses this input and writes nothing
 
-A line is damaged if it isn't valid UTF-8, as in a UTF-16 or compressed file, or if it has a NUL byte.
-Text that merely isn't in NFC isn't damaged.
+A line is damaged if it isn't valid UTF-8, as in a UTF-16 or compressed file, if it has a NUL byte, or
+if `# sent_id` or `# newdoc` has run into its MISC. Text that merely isn't in NFC isn't damaged.
 
 **Layout** is always mended, and reported once as `OUT: mended layout`. Byte-order marks at a line's
 start and all CRs at its end go. Each sentence is followed by one empty line, and no other line is blank.
@@ -131,8 +134,8 @@ Only tested: that over a whole file a missing blank line changes nothing else.
 
 **Judging a sentence.** Proved, from the bytes of its lines:
 - It passes if and only if its lines are UTF-8 in NFC with no NUL or CR inside, and it meets every
-  rule above for comments, columns, IDs, text and tree. All that other sentences can change is whether
-  its sent_id has been used.
+  rule above for comments, columns, joined files, IDs, text and tree. All that other sentences can change
+  is whether its sent_id has been used.
 - The sentence that passed has the sent_id, text, IDs, forms, tags, heads, relations and
   `SpaceAfter=No` that its lines have. So its written tokens reproduce its text comment, it has one
   root, every other head is the ID of another of its words, and no word is its own ancestor.

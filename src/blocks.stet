@@ -13,7 +13,7 @@ spec fn has_id(line: Line, id: Id) -> Bool {
   line.bytes.find('\t') is some(tab) and spells(line.bytes[..tab], id)
 }
 
-fn Line.id(self) -> Id? {
+pub fn Line.id(self) -> Id? {
   claim every id: Id { (result == id) == has_id(self, id) }
 
   (column, some(_)) = @bytes.cut('\t') else return none

@@ -1,11 +1,12 @@
 // Finds the lines which show that a file is damaged, so that mending it could only do harm.
 import ./blocks { Line }
-import ./columns { column_of }
+import ./columns { column_of, get_column }
 import ./draft { node_of }
 
 pub table Damage | message: Str {
   not_utf8       | "the line isn't valid UTF-8"
   nul            | "the line has a NUL byte"
+  run_in         | "a comment has run into this line's MISC (were two files joined?)"
 }
 
 pub data DamagedLine { number: Int, damage: Damage }
@@ -32,10 +33,18 @@ pub fn as_text(bytes: [u8]) -> Str {
   text
 }
 
+pub fn has_run_in_comment(misc: [u8]) -> Bool {
+  claim result == holds_comment(misc)
+
+  misc.contains("# sent_id") or misc.contains("# newdoc")
+}
+
 fn damage_in(line: Line) -> Damage? {
   claim (result is not none) == is_damaged(line)
 
   _ = as_text(line.bytes) catch damage { return damage }
+  if has_run_in_comment(try get_column(line, :misc)) and line.id() is not none { return :run_in }
+
   none
 }
 

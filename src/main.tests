@@ -1197,6 +1197,20 @@ test "--fix refuses joined files in which a sent_id has run into the last word" 
   with_tool(() => expect_refused(input, 3, run_in))
 }
 
+test "--fix doesn't take a sent_id or a newdoc outside a node's MISC for damage" with scenarios {
+  line = each(
+    "1 #~newdoc #~sent_id X _ _ 0 root _ _",
+    "x a _ X _ _ 0 root _ #~newdoc",
+    "1 a _ X _ _ 0 root #~newdoc",
+    "#\t\t\t\t\t\t\t\t\t#~newdoc",
+  )
+  input = tabbed("{line}\n\n")
+  with_tool(() => {
+    expect run_command("--fix out -", input: input).exit_code == 1
+    expect read_file("out") == input
+  })
+}
+
 test "a newdoc that has run into a word fails its sentence, and no other # does" with scenarios {
   second = yo.replace("root _ _", "root _ Gloss=#~of|Tag=#newdoc")
   with_tool(

@@ -1,4 +1,5 @@
 // Reads one line of ten columns: a word, a range or an empty node.
+import ./damage { Damage, has_run_in_comment, holds_comment }
 import ./id { Id, parse_id, parse_number }
 import ./labels {
   features_problem, is_feature_list, is_relation, is_root_relation, is_tag, means_root,
@@ -87,6 +88,7 @@ spec fn is_correct_value(id: Id, column: Column, value: Str) -> Bool {
 pub spec fn is_correct_node(line: Int, text: Str) -> Bool {
   node = node_on(line, text) else return false
   (every column: Column { is_correct_value(node.id, column, value_in(text, column)) })
+    and not holds_comment(value_in(text, :misc).bytes)
     and if node.id is :word(_) { (node.head == 0) == means_root(node.relation.bytes) } else { true }
 }
 
@@ -193,6 +195,10 @@ pub fn parse_node(line: Int, text: Str, edit mistakes: List<Mistake>) -> Node? {
     if column_problem(id, column, values[at]) is some(problem) {
       mistakes.push(Mistake { line, message: "{column.title} {problem}" })
     }
+  }
+
+  if has_run_in_comment(misc) {
+    mistakes.push(Mistake { line, message: Damage.run_in.message })
   }
 
   has_space_after = not misc.split('|').has("SpaceAfter=No")

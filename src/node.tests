@@ -85,3 +85,22 @@ test "HEAD and DEPREL agree on the root" {
     == [`a word with HEAD 0 must have DEPREL root, not "obj"`]
   expect problems("1 a a X _ _ 2 root _ _") == ["a word with DEPREL root must have HEAD 0, not 2"]
 }
+
+const run_in = "a comment has run into this line's MISC (were two files joined?)"
+
+test "a sent_id or a newdoc has run into MISC only if it's spelled exactly so" {
+  start = each("1 a a X _ _ 0 root _", "1-2 a _ _ _ _ _ _ _", "1.1 a _ _ _ _ _ _ _")
+  for misc in ["_#~sent_id~=~a", "#~newdoc", "A=b#~newdocs|C", "#~newdoc#~sent_id"] {
+    expect problems("{start} {misc}") == [run_in]
+  }
+
+  for misc in ["#", "_#sent_id=a", "_#~~newdoc", "_#~Newdoc", "_#~newpar", "_#~text~=~a"] {
+    expect problems("{start} {misc}").is_empty()
+  }
+}
+
+test "a comment in MISC hides no other mistake, and other columns may hold one" {
+  expect problems("1 a a X _ _ 0 root _ _#~newdoc~")
+    == [`MISC "_# newdoc " starts or ends with whitespace`, run_in]
+  expect problems("1 #~newdoc #~sent_id X _ _ 0 root _ _").is_empty()
+}
