@@ -1222,3 +1222,24 @@ test "a newdoc that has run into a word fails its sentence, and no other # does"
     )
   )
 }
+
+const crlf = "lines must end with LF, not CR LF (reported once per file)"
+
+test "a sent_id before two CRs is used, both by the check and by --fix" with scenarios {
+  (first, second) = (named("a", "Hi"), named("a", "Yo"))
+  input: Text = each(
+    first.replace("= a\n", "= a\r\r\n") + second,
+    first.replace("\n", "\r\r\n") + second.replace("\n", "\r\n"),
+  )
+  repeat = `5: sent_id "a" was already used on line 1`
+  with_tool(() => {
+    expect run_command("", input: input) == CommandResult {
+      exit_code: 1,
+      stdout: hi_tree,
+      stderr: "<stdin>:1: {crlf}\n<stdin>:{repeat}\n1 of 2 sentences passed, 2 mistakes\n",
+    }
+
+    report: List<Text> = ["t: mended layout", "t:{repeat}", "1 of 2 sentences passed, 1 mistake"]
+    expect_fix(input, first + second, hi_tree, report, exit_code: 1)
+  })
+}
