@@ -89,6 +89,9 @@ spec fn unmarked(raw: [u8]) -> [u8] {
 // A line without its mistakes of layout: the byte-order marks at its start, and a CR at its end.
 spec fn content_of(raw: [u8]) -> [u8] { unmarked(raw).strip_suffix("\r") else unmarked(raw) }
 
+// A line that --fix copies is read from OUT just as it was from the input.
+pub proof fn copy_reads_the_same(raw: [u8]) { claim content_of(content_of(raw)) == content_of(raw) }
+
 // This is none if the line is blank.
 spec fn line_of(raw: [u8], number: Int) -> Line? {
   bytes = content_of(raw)

@@ -24,6 +24,7 @@ pub table Kind  | has_word_id: Bool | has_first_id: Bool | text: Str {
 pub table Ending | bytes: [u8] {
   lf             | "\n"
   crlf           | "\r\n"
+  doubled_crlf   | "\r\r\n"
   not_utf8       | [0xff, '\n']
 }
 

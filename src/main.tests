@@ -367,6 +367,31 @@ test "byte-order marks that start any lines add one mistake a line, and change n
   })
 }
 
+test "any number of CRs that end any lines add one mistake, and change nothing else" (
+  pieces: List<joins.Piece>,
+  first: u8,
+  rest: List<u8>,
+) with scenarios {
+  file = joins.files_of(joins.rows_of(pieces + [:sentence])).joined.replace("\r", "")
+  var lines = file.split('\n').map(line => copy line), first_line = lines.size
+  for choice in [first] + rest {
+    at = Int(choice) % (lines.size - 1)
+    lines[at].extend("\r".repeat(Int(choice) % 3 + 1))
+    first_line = min(first_line, at + 1)
+  }
+
+  with_tool(() => {
+    with_crs = run_command("", input: lines.join("\n"))
+    without = run_command("", input: file)
+    expect with_crs.stdout == without.stdout
+
+    mistakes = mistakes_in(with_crs.stderr, line => line)
+    expect mistakes.filter(mistake => mistake.1 == crlf).map(mistake => mistake.0) == [first_line]
+    expect mistakes.filter(mistake => mistake.1 != crlf)
+      == mistakes_in(without.stderr, line => line)
+  })
+}
+
 fn is_about_mark(message: Str) -> Bool { message.contains("byte-order mark") }
 
 test "a file with one byte changed, or cut short, still gets a verdict" (

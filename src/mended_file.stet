@@ -75,13 +75,12 @@ pub fn MendedFile.add(edit self, block: Block) {
   // empty line. Nothing else is added.
   claim if fails or block.lines.is_empty() {
     @bytes == old @bytes and @waiting == old @waiting
-  } else if (old @waiting).is_empty() and has_name(block.lines.map(without_crs)) {
+  } else if (old @waiting).is_empty() and has_name(block.lines) {
     @waiting.is_empty() and any written: List<Line> {
-      keeps_analysis(block.lines.map(without_crs), written)
-        and @bytes == old @bytes + ended_lines(written) + ['\n']
+      keeps_analysis(block.lines, written) and @bytes == old @bytes + ended_lines(written) + ['\n']
     }
   } else {
-    @bytes == old @bytes and @waiting == old @waiting + [block.lines.map(without_crs)]
+    @bytes == old @bytes and @waiting == old @waiting + [block.lines]
   }
 
   if first_damaged(block.lines) is some(line) { fail line }
