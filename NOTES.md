@@ -52,7 +52,8 @@
   whatever else is wrong with it. The mistake is printed between those of the two sentences.
 - Byte-order marks at the start of any line, as where files were joined, are one mistake at that line,
   which is then read without them. Anywhere else, U+FEFF is an ordinary character.
-- CR LF is reported once per file, at the first line that has it.
+- All the CRs at the end of a line are part of its line end. One or several, they're the mistake of CR LF,
+  which is reported once per file, at the first line that has it. A CR elsewhere fails its sentence.
 - A file with no lines is valid, and has no sentences.
 - The text starts after the `=` and at most one space. Any other space, even at its end, counts.
 - `SpacesAfter` and the other items of MISC have no effect on the text, so a no-break space or two

@@ -125,6 +125,8 @@ as far as the disk allows. OUT is saved before its trees are printed, and stays 
 ## What's proved, and what's tested
 **Splitting a file.** Proved, for each line that's read:
 - No line that isn't blank is lost, repeated or moved, and each keeps its true number, from 1.
+- A line loses just the byte-order marks at its start and the CRs at its end, so its copy in OUT has no
+  more to lose.
 - A blank line ends its sentence. Any other ends one exactly where the rule for a missing blank line
   says.
 - Each mistake of layout is counted once, at its own line, though CR LF counts only once per file.
@@ -173,9 +175,9 @@ Only tested:
 - that a sentence which can be mended is, and just as described above
 - the number in a new name, and keeping track of the sent_ids that have been used
 - all that happens to DEPS and to the ends of ranges
-- dropping the CRs, and the report of what was mended
+- the report of what was mended
 - that every sentence reaches OUT, and that mending OUT again changes nothing
-- that a sentence which passed in the input still passes in OUT. REVIEWS.md has a case where it doesn't.
+- that a sentence which passed in the input still passes in OUT
 
 **The whole command.** Proved:
 - It changes files only through Stet's atomic save, which replaces a file in one step.

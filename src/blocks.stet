@@ -86,8 +86,8 @@ spec fn unmarked(raw: [u8]) -> [u8] {
   if raw.strip_prefix("\u{feff}") is some(rest) { unmarked(rest) } else { raw }
 }
 
-// A line without its mistakes of layout: the byte-order marks at its start, and a CR at its end.
-spec fn content_of(raw: [u8]) -> [u8] { unmarked(raw).strip_suffix("\r") else unmarked(raw) }
+// A line without its mistakes of layout: the byte-order marks at its start, and the CRs at its end.
+spec fn content_of(raw: [u8]) -> [u8] { unmarked(raw).trim_end_chars("\r") }
 
 // A line that --fix copies is read from OUT just as it was from the input.
 pub proof fn copy_reads_the_same(raw: [u8]) { claim content_of(content_of(raw)) == content_of(raw) }
@@ -233,13 +233,13 @@ pub fn Splitter.add(edit self, raw: [u8]) -> Block? {
     )
   }
 
-  if bytes.strip_suffix("\r") is some(rest) {
+  if bytes.ends_with("\r") {
     if not @has_seen_crlf {
       @report("lines must end with LF, not CR LF (reported once per file)")
     }
 
     @has_seen_crlf = true
-    bytes = rest
+    bytes = bytes.trim_end_chars("\r")
   }
 
   if not bytes.trim().is_empty() { return @keep(Line { number: @line_number, bytes }) }

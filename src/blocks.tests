@@ -33,6 +33,11 @@ test "CR LF is reported once" {
     == ["1=a; 2=b; 2: lines must end with LF, not CR LF (reported once per file)", "4=c"]
 }
 
+test "all the CRs at a line's end are that same mistake, and one elsewhere is kept" {
+  expect split(["a\r\r\r", "\rb\r \r", "\r\r"])
+    == ["1=a; 2=\rb\r ; 1: lines must end with LF, not CR LF (reported once per file)"]
+}
+
 const missing = "a blank line is missing before this comment, which starts a new sentence"
 
 test "after a word, comments and then a first ID start a new block" {

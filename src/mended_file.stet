@@ -24,9 +24,6 @@ pub type MendedFile {
 
 pub fn MendedFile.new() -> MendedFile { MendedFile { validator: Validator() } }
 
-// The splitter has dropped one CR, and reported it.
-fn without_crs(line: Line) -> Line { Line { ..line, bytes: line.bytes.trim_end_chars("\r") } }
-
 fn name_at(place: Size, reserved: Set<Text>) -> Text? {
   claim if result is some(given) { not reserved.has(given) }
 
@@ -87,11 +84,10 @@ pub fn MendedFile.add(edit self, block: Block) {
   if not block.mistakes.is_empty() { @has_new_layout = true }
   if block.lines.is_empty() { return }
 
-  lines = block.lines.map(without_crs)
-  if @waiting.is_empty() and has_name(lines) {
-    _ = @write_mended(lines, Set())
+  if @waiting.is_empty() and has_name(block.lines) {
+    _ = @write_mended(block.lines, Set())
   } else {
-    @waiting.push(lines)
+    @waiting.push(block.lines)
   }
 }
 
