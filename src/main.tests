@@ -1268,3 +1268,39 @@ test "a sent_id before two CRs is used, both by the check and by --fix" with sce
     expect_fix(input, first + second, hi_tree, report, exit_code: 1)
   })
 }
+
+test "a sentence that's typed into a numbered file doesn't take the next one's name"
+    with scenarios {
+  s2 = named("s2", "Yo").replace("_\t0", "Case=Nom|Number=Sing\t0")
+  unsorted = s2.replace("Case=Nom|Number=Sing", "Number=Sing|Case=Nom")
+  after = named("s1", "Hi") + named("s2-2", "Ah") + s2 + named("s3", "Oh")
+  trees = tree_of("s1", "Hi") + tree_of("s2-2", "Ah") + tree_of("s2", "Yo") + tree_of("s3", "Oh")
+  summary = "4 of 4 sentences passed, 0 mistakes"
+  with_tool(() => {
+    before = after.replace("# sent_id = s2-2\n", "")
+    expect_fix(before, after, trees, ["t:5: mended sent_id", summary])
+    expect_fix(before.replace(s2, unsorted), after, trees, [
+      "t:5: mended sent_id",
+      "t:9: mended FEATS",
+      summary,
+    ])
+  })
+}
+
+test "--fix skips the names of earlier and later sentences, even those that fail" with scenarios {
+  failing = named("s2-2", "Yo").replace("= Yo", "= Ya")
+  with_tool(
+    () => expect_fix(
+      named("s2", "Hi") + unnamed("Ah") + failing + unnamed("Oh"),
+      named("s2", "Hi") + named("s2-3", "Ah") + failing + named("s4", "Oh"),
+      tree_of("s2", "Hi") + tree_of("s2-3", "Ah") + tree_of("s4", "Oh"),
+      [
+        "t:5: mended sent_id",
+        "t:13: mended sent_id",
+        `t:11: token "Yo" doesn't match the text, which continues "Ya"`,
+        "3 of 4 sentences passed, 1 mistake",
+      ],
+      exit_code: 1,
+    )
+  )
+}
