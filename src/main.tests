@@ -1304,3 +1304,41 @@ test "--fix skips the names of earlier and later sentences, even those that fail
     )
   )
 }
+
+// A sentence's sent_ids, which may be none, or stand among its words. Few names are possible.
+type Attempt = Int where 1 <= it <= 3
+data SentId { number: NameNumber, attempt: Attempt, is_late: Bool }
+data CrowdPlan { sent_ids: List<SentId>, fault: Fault }
+
+fn nth_name(number: Int, attempt: Int) -> Text {
+  if attempt == 1 { "s{number}" } else { "s{number}-{attempt}" }
+}
+
+fn CrowdPlan.text(self) -> Text {
+  var text = sentence_with(none, @fault).trim_suffix("\n") + ""
+  for sent_id in @sent_ids.first_items(3) {
+    comment = "# sent_id = {nth_name(sent_id.number, sent_id.attempt)}\n"
+    text = if sent_id.is_late { text + comment } else { comment + text }
+  }
+
+  text + "\n"
+}
+
+test "every sentence that can be named is, and with a name that stands nowhere else" (
+  before: List<CrowdPlan>,
+  after: List<CrowdPlan>,
+) with scenarios {
+  plans =
+    before.first_items(2) + [CrowdPlan { sent_ids: [], fault: :correct }] + after.first_items(5)
+  with_tool(() => {
+    _ = run_command("--fix out -", input: plans.map(plan => plan.text()).join(""))
+    out = read_file("out") else panic("OUT is written")
+    sentences = out.split_text("\n\n").list()
+    for at, plan in plans {
+      if not plan.sent_ids.is_empty() or plan.fault == :hopeless { continue }
+
+      names = sentences[at].lines().filter(line => line.starts_with("# sent_id"))
+      expect names.size == 1 and out.count("{names[0]}\n") == 1
+    }
+  })
+}

@@ -3,7 +3,7 @@ import ./analysis { is_safely_mended, keeps_analysis }
 import ./blocks { Block, Line, Splitter }
 import ./damage { first_damaged, is_damaged }
 import ./mending { Mend, mend_sentence }
-import ./naming { has_name, passes_as, passing_names }
+import ./naming { has_name, is_name_in, passing_names }
 import ./validator { Validator }
 
 // The mends that changed the sentence that starts on this line of the copy.
@@ -95,16 +95,17 @@ spec fn ended_sentences(sentences: [List<Line>]) -> [u8] {
   sentences.flat_map(lines => ended_lines(lines) + ['\n'])
 }
 
-// If the sentence gains a name, it's not one with which any of these `sentences` passes.
+// If the sentence gains a name, it's not one that any of these `sentences` has.
 spec fn is_mended_among(sentences: [List<Line>], before: [Line], after: [Line]) -> Bool {
   keeps_analysis(before, after) or any name: Text {
-    not passes_as(name, sentences) and is_safely_mended(before, name, after)
+    (every lines in sentences { not is_name_in(lines, name) })
+      and is_safely_mended(before, name, after)
   }
 }
 
 // Completes the copy, once the last block has been added.
 pub fn MendedFile.finish(edit self) {
-  // Each sentence that waited is written, in order, and none gains the name of one that passes.
+  // Each sentence that waited is written, in order, and none gains another's name.
   claim any written: List<List<Line>> {
     written.size == (old @waiting).size
       and (every at in 0..written.size {

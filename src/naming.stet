@@ -1,7 +1,7 @@
 // Mends a missing sent_id.
 import ./analysis { gains_name }
 import ./blocks { Block, Line }
-import ./draft { find_comment, value_of }
+import ./draft { comment_of, find_comment, value_of }
 import ./validator { Validator, is_correct, is_name }
 
 pub fn has_name(lines: [Line]) -> Bool {
@@ -22,6 +22,13 @@ pub fn with_name(lines: [Line], name: Str) -> List<Line>? {
   // It has no line in the input, so it shares the text's number until the copy is split again.
   named.insert(at, Line { number: lines[at].number, bytes: concat(["# sent_id = ", name]) })
   named
+}
+
+// True if any sent_id comment among these lines has this name, wherever it stands.
+pub spec fn is_name_in(lines: [Line], name: Str) -> Bool {
+  any line in lines {
+    comment_of(line) is some(comment) and comment.key == "sent_id" and comment.value == name
+  }
 }
 
 // True if one of these sentences is correct, and is the first of them to have this sent_id.
