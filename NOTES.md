@@ -1,12 +1,7 @@
 # Notes
 
 ## Open questions
-- What should `--fix` do when sentence N has no sent_id, and a later sentence is already called `sN`?
-  If the later one passes, the new comment would make it fail, against rule 11. So sentence N is left
-  as it is, with its missing sent_id reported. Should it get some other name instead?
-- If that later sentence doesn't pass as it is, no rule is broken, so sentence N gets `sN` as asked.
-  The later one is then reported for repeating the name, and takes none of its own mends. Should a
-  sentence that fails keep its name to itself too?
+None.
 
 ## Rules that must always hold
 1. A sentence passes only if its written tokens reproduce its text comment exactly. A range supplies
@@ -37,6 +32,7 @@
     a sent_id comment.
 16. If my input has a damaged line, `--fix` creates and changes no file, and checking never passes that
     line's sentence.
+17. `--fix` never gives a sentence a name that another sentence has.
 
 ## Other rules
 - "The core format" in SPEC.md is CoNLL-U in Universal Dependencies v2.
@@ -73,7 +69,8 @@
   characters and unusual spaces.
 - An unreadable file doesn't stop the others from being checked, and its exit code 2 outranks 1.
 - `--fix` always mends layout. It mends sent_id, IDs, FEATS and spacing only in a sentence that then
-  passes, so never in one whose sent_id, or the `sN` that it would get, was already used.
+  passes, so never in one whose sent_id was already used.
+- A new name avoids every sent_id comment, even a sentence's second, or one among its words.
 - In numbering sentences, `--fix` counts those that the summary counts, so comments with no words
   count as one. `#sent_id=a` is a sent_id comment, and `# sent_id` with no `=` isn't.
 - A sentence isn't renumbered if it has a malformed ID, such as `0` or `2a`, or a DEPS item with no colon.

@@ -103,9 +103,9 @@ first line, as in `out.conllu:5: mended sent_id, spacing`. All line numbers are 
 1. **sent_id,** if there's no `# sent_id =` comment. The line `# sent_id = sN` goes directly before the
    `# text` comment. N is the sentence's place in the file, from 1, counting those that fail too. This
    is the only line, other than a blank one, that mending adds. A sent_id comment that's there is never
-   changed or added to, even if it's empty or has a space in its name. **A sentence is left for you to
-   name if `sN` is taken,** by any earlier sentence or by a later one that passes with no mend but
-   layout. Any other later sentence that's called `sN` is reported for repeating the new name.
+   changed or added to, even if it's empty or has a space in its name. **If any sent_id comment in the input
+   has `sN`,** earlier or later, and whether its sentence passes or fails, the name is the first of
+   `sN-2`, `sN-3` and so on that none has.
 2. **IDs,** if they're out of place. Lines never move. Words are numbered from 1, and the empty nodes
    after word n become n.1, n.2 and so on. Each HEAD, both ends of each range and the head of each
    DEPS item follow the node that they named, and DEPS is then sorted by head. Nothing is renumbered
@@ -162,7 +162,7 @@ and where the bars go.
 **Mending.** These proofs start from a sentence whose layout is already mended, so they don't show that
 mending layout is harmless. It can damage a UTF-16 or compressed file: see REVIEWS.md. Proved:
 - A sentence gains one line at most, and only if it had no sent_id. That's a `# sent_id` comment directly
-  before its text, and the name is never that of a later sentence that passes as it is.
+  before its text, and the name is in no sent_id comment of the input.
 - Its own lines are all copied, in the same order, and one empty line follows them.
 - Comments, forms, lemmas, tags and each DEPREL are the same, byte for byte. FEATS has the same names
   with the same values. MISC has the same items in the same order, apart from `SpaceAfter=`, `_` and
@@ -173,7 +173,8 @@ mending layout is harmless. It can damage a UTF-16 or compressed file: see REVIE
 
 Only tested:
 - that a sentence which can be mended is, and just as described above
-- the number in a new name, and keeping track of the sent_ids that have been used
+- that a new name is the first free one for its sentence's place, and that no two new names are the same
+- keeping track of the sent_ids that have been used, to tell whether a mended sentence passes
 - all that happens to DEPS and to the ends of ranges
 - the report of what was mended
 - that every sentence reaches OUT, and that mending OUT again changes nothing

@@ -89,12 +89,13 @@ fn parse_comment(line: Int, body: Str) -> Comment? {
   Comment { line, key: key.trim(), value: (try value).trim_prefix(" ") }
 }
 
-fn has_key(line: Line, key: Str) -> Bool {
-  claim result == (comment_of(line)?.key == key)
+pub fn read_comment(line: Line) -> Comment? {
+  claim result == comment_of(line)
 
-  text = as_text(line.bytes) catch _ { return false }
-  body = text.strip_prefix("#") else return false
-  parse_comment(line.number, body)?.key == key
+  if not line.is_comment() { return none }
+
+  text = as_text(line.bytes) catch _ { return none }
+  parse_comment(line.number, text.trim_prefix("#"))
 }
 
 // Returns the index of the first comment with this key, without reading the nodes.
@@ -102,7 +103,7 @@ pub fn find_comment(lines: [Line], key: Str) -> Int? {
   claim (result is none) == (value_of(key, lines) is none)
   claim if result is some(at) { 0 <= at < lines.size and comment_of(lines[at])?.key == key }
 
-  lines.find_where(line => has_key(line, key))
+  lines.find_where(line => read_comment(line)?.key == key)
 }
 
 fn encoding_problem(text: Str) -> Str? {

@@ -856,26 +856,24 @@ test "--fix doesn't take the name of a later sentence that passes" with scenario
   with_tool(
     () => expect_fix(
       unnamed("Hi") + unnamed("Yo") + named("s1", "Oh"),
-      unnamed("Hi") + named("s2", "Yo") + named("s1", "Oh"),
-      tree_of("s2", "Yo") + tree_of("s1", "Oh"),
-      ["t:4: mended sent_id", "t:1: {no_name}", "2 of 3 sentences passed, 1 mistake"],
-      exit_code: 1,
+      named("s1-2", "Hi") + named("s2", "Yo") + named("s1", "Oh"),
+      tree_of("s1-2", "Hi") + tree_of("s2", "Yo") + tree_of("s1", "Oh"),
+      ["t:1: mended sent_id", "t:5: mended sent_id", "3 of 3 sentences passed, 0 mistakes"],
     )
   )
 }
 
-test "--fix gives a name that only a later, failing sentence has" with scenarios {
+test "--fix doesn't take a name that only a later, failing sentence has" with scenarios {
   failing = named("s1", "Yo").replace("\tYo", "\tYa")
   with_tool(
     () => expect_fix(
       unnamed("Hi") + failing,
-      named("s1", "Hi") + failing,
-      tree_of("s1", "Hi"),
+      named("s1-2", "Hi") + failing,
+      tree_of("s1-2", "Hi"),
       [
         "t:1: mended sent_id",
-        `t:5: sent_id "s1" was already used on line 1`,
         `t:7: token "Ya" doesn't match the text, which continues "Yo"`,
-        "1 of 2 sentences passed, 2 mistakes",
+        "1 of 2 sentences passed, 1 mistake",
       ],
       exit_code: 1,
     )
@@ -883,9 +881,14 @@ test "--fix gives a name that only a later, failing sentence has" with scenarios
 }
 
 test "--fix doesn't give a name that an earlier sentence has used" with scenarios {
-  file = named("s2", "Hi") + unnamed("Yo")
-  report: List<Str> = ["t:5: {no_name}", "1 of 2 sentences passed, 1 mistake"]
-  with_tool(() => expect_fix(file, file, tree_of("s2", "Hi"), report, exit_code: 1))
+  with_tool(
+    () => expect_fix(
+      named("s2", "Hi") + unnamed("Yo"),
+      named("s2", "Hi") + named("s2-2", "Yo"),
+      tree_of("s2", "Hi") + tree_of("s2-2", "Yo"),
+      ["t:5: mended sent_id", "2 of 2 sentences passed, 0 mistakes"],
+    )
+  )
 }
 
 data SlipPlan { sentence: model.Plan, first: Slip, rest: List<Slip>, moves_ids: Bool }
@@ -936,12 +939,12 @@ fn analysis_in(file: [u8]) -> List<List<u8>> {
   kept
 }
 
-// Takes one `# sent_id = sN` out of each sentence that `report` says has gained it.
+// Takes one `# sent_id = sN` or `sN-K` out of each sentence that `report` says has gained it.
 fn without_new_names(out: [u8], report: Str) -> List<u8> {
   var kept = List<[u8]>(), place = 1, has_new_name = false
   for at, line in out.split('\n').list() {
     if report.contains("out:{at + 1}: mended sent_id") { has_new_name = true }
-    if has_new_name and line == "# sent_id = s{place}".bytes {
+    if has_new_name and line.cut('-').0 == "# sent_id = s{place}".bytes {
       has_new_name = false
       continue
     }
@@ -1091,30 +1094,37 @@ table Fault | features: Str {
 
 // There are few names, so that they often clash with each other and with new ones.
 type NameNumber = Int where 1 <= it <= 4
-data NamePlan { number: NameNumber?, fault: Fault }
+type Attempt = Int where 1 <= it <= 3
+data NamePlan { number: NameNumber?, attempt: Attempt = 1, fault: Fault }
 
-fn sentence_with(number: Int?, fault: Fault) -> Text {
-  name = if number is some(given) { "# sent_id = s{given}\n" } else { "" }
-  tabbed("# newpar\n{name}# text = a\n# note\n1 a _ X _ {fault.features} 0 root _ _\n\n")
+fn nth_name(number: Int, attempt: Int) -> Text {
+  if attempt == 1 { "s{number}" } else { "s{number}-{attempt}" }
 }
 
-// Works out OUT from the ticket's rule, and from the rule that a correct sentence still passes.
+fn NamePlan.name(self) -> Text? { nth_name(try @number, @attempt) }
+
+fn sentence_with(name: Text?, fault: Fault) -> Text {
+  sent_id = if name is some(given) { "# sent_id = {given}\n" } else { "" }
+  tabbed("# newpar\n{sent_id}# text = a\n# note\n1 a _ X _ {fault.features} 0 root _ _\n\n")
+}
+
+// Works out OUT from the rule in README.md.
 fn expect_numbered(plans: [NamePlan]) {
-  var expected = "", used = Set<Int>()
+  var expected = ""
   for at, plan in plans {
-    number: Int = plan.number else (at + 1)
-    is_anothers =
-      plan.number is none and plans.first_where(other => other.number == number)?.fault == :correct
-    passes = plan.fault != :hopeless and not used.has(number) and not is_anothers
-    if passes or plan.number is not none { used.add(number) }
+    free = [1, 2, 3, 4]
+      .map(attempt => nth_name(at + 1, attempt))
+      .filter(name => plans.all(other => other.name() != name))
+    name = plan.name() else free[0]
+    passes = plan.fault != :hopeless and plans[..at].all(earlier => earlier.name() != name)
     expected += if passes {
-      sentence_with(number, :correct)
+      sentence_with(name, :correct)
     } else {
-      sentence_with(plan.number, plan.fault)
+      sentence_with(plan.name(), plan.fault)
     }
   }
 
-  expect_safe_fix(plans.map(plan => sentence_with(plan.number, plan.fault)).join(""))
+  expect_safe_fix(plans.map(plan => sentence_with(plan.name(), plan.fault)).join(""))
   expect read_file("out") == expected
 }
 
@@ -1126,7 +1136,7 @@ test "--fix settles each clash of a new name with two later sentences" with scen
   plans: List<NamePlan> = [
     NamePlan { number: none, fault: each(Fault.all) },
     NamePlan { number: 1, fault: each(Fault.all) },
-    NamePlan { number: 1, fault: each(Fault.all) },
+    NamePlan { number: 1, attempt: each(1, 2, 3), fault: each(Fault.all) },
   ]
   with_tool(() => expect_numbered(plans))
 }
@@ -1305,17 +1315,12 @@ test "--fix skips the names of earlier and later sentences, even those that fail
   )
 }
 
-// A sentence's sent_ids, which may be none, or stand among its words. Few names are possible.
-type Attempt = Int where 1 <= it <= 3
+// A sentence's sent_ids, which may be none, or stand among its words.
 data SentId { number: NameNumber, attempt: Attempt, is_late: Bool }
 data CrowdPlan { sent_ids: List<SentId>, fault: Fault }
 
-fn nth_name(number: Int, attempt: Int) -> Text {
-  if attempt == 1 { "s{number}" } else { "s{number}-{attempt}" }
-}
-
 fn CrowdPlan.text(self) -> Text {
-  var text = sentence_with(none, @fault).trim_suffix("\n") + ""
+  var text = sentence_with(none, @fault).replace("\n\n", "\n")
   for sent_id in @sent_ids.first_items(3) {
     comment = "# sent_id = {nth_name(sent_id.number, sent_id.attempt)}\n"
     text = if sent_id.is_late { text + comment } else { comment + text }

@@ -3,7 +3,7 @@ import ./analysis { is_safely_mended, keeps_analysis }
 import ./blocks { Block, Line, Splitter }
 import ./damage { first_damaged, is_damaged }
 import ./mending { Mend, mend_sentence }
-import ./naming { has_name, is_name_in, passing_names }
+import ./naming { add_names, free_name, has_name, is_name_in }
 import ./validator { Validator }
 
 // The mends that changed the sentence that starts on this line of the copy.
@@ -17,19 +17,13 @@ pub type MendedFile {
   sentence_count: Size = 0,
   validator: Validator,
 
-  // A new name mustn't be that of a later sentence that passes. So the first sentence with no
-  // sent_id waits for the end of the file, and so do all those after it.
+  // A new name mustn't be in any sent_id comment of the input, even a later one. So the first
+  // sentence with no sent_id waits for the end of the file, and so do all those after it.
+  names: Set<Text> = Set(),
   waiting: List<List<Line>> = [],
 }
 
 pub fn MendedFile.new() -> MendedFile { MendedFile { validator: Validator() } }
-
-fn name_at(place: Size, reserved: Set<Text>) -> Text? {
-  claim if result is some(given) { not reserved.has(given) }
-
-  name = "s{place}"
-  if reserved.has(name) { none } else { name }
-}
 
 spec fn ended_lines(lines: [Line]) -> [u8] { lines.flat_map(line => line.bytes + ['\n']) }
 
@@ -47,14 +41,21 @@ fn MendedFile.write_sentence(edit self, lines: [Line]) {
   @write_line("")
 }
 
+// If the sentence gains a name, it's not one of these.
+spec fn is_mended_avoiding(names: Set<Text>, before: [Line], after: [Line]) -> Bool {
+  any name: Text {
+    not names.has(name) and is_safely_mended(before, name, after)
+  }
+}
+
 // Returns the lines as they were written.
-fn MendedFile.write_mended(edit self, lines: [Line], reserved: Set<Text>) -> List<Line> {
+fn MendedFile.write_mended(edit self, lines: [Line], taken: Set<Text>) -> List<Line> {
   // A sentence adds its lines, with their analysis and perhaps a name, and then one empty line.
-  claim is_safely_mended(lines, name_at(@sentence_count, reserved), result)
+  claim is_mended_avoiding(taken, lines, result)
   claim @bytes == old @bytes + ended_lines(result) + ['\n']
 
   @sentence_count += 1
-  mended = mend_sentence(lines, name_at(@sentence_count, reserved), @validator)
+  mended = mend_sentence(lines, free_name(@sentence_count, taken), @validator)
   if not mended.mends.is_empty() {
     @changes.push(Change { line: @line_count + 1, mends: mended.mends })
   }
@@ -80,10 +81,18 @@ pub fn MendedFile.add(edit self, block: Block) {
     @bytes == old @bytes and @waiting == old @waiting + [block.lines]
   }
 
+  // Each of its sent_ids is kept from new names, whether or not it passes.
+  claim if succeeds {
+    every name: Text {
+      @names.has(name) == ((old @names).has(name) or is_name_in(block.lines, name))
+    }
+  }
+
   if first_damaged(block.lines) is some(line) { fail line }
   if not block.mistakes.is_empty() { @has_new_layout = true }
   if block.lines.is_empty() { return }
 
+  add_names(block.lines, edit @names)
   if @waiting.is_empty() and has_name(block.lines) {
     _ = @write_mended(block.lines, Set())
   } else {
@@ -95,33 +104,25 @@ spec fn ended_sentences(sentences: [List<Line>]) -> [u8] {
   sentences.flat_map(lines => ended_lines(lines) + ['\n'])
 }
 
-// If the sentence gains a name, it's not one that any of these `sentences` has.
-spec fn is_mended_among(sentences: [List<Line>], before: [Line], after: [Line]) -> Bool {
-  keeps_analysis(before, after) or any name: Text {
-    (every lines in sentences { not is_name_in(lines, name) })
-      and is_safely_mended(before, name, after)
-  }
-}
-
 // Completes the copy, once the last block has been added.
 pub fn MendedFile.finish(edit self) {
-  // Each sentence that waited is written, in order, and none gains another's name.
+  // Each sentence that waited is written, in order, and none gains a name that the input has.
   claim any written: List<List<Line>> {
     written.size == (old @waiting).size
       and (every at in 0..written.size {
-        is_mended_among(old @waiting, (old @waiting)[at], written[at])
+        is_mended_avoiding(old @names, (old @waiting)[at], written[at])
       })
       and @bytes == old @bytes + ended_sentences(written)
   }
 
   sentences = replace(edit @waiting, [])
-  reserved = passing_names(sentences)
+  taken = replace(edit @names, Set())
   spec var done = List<List<Line>>()
   for next, lines in take sentences {
     invariant done.size == next and @bytes == old @bytes + ended_sentences(done)
-    invariant every at in 0..next { is_mended_among(old @waiting, (old @waiting)[at], done[at]) }
+    invariant every at in 0..next { is_mended_avoiding(old @names, (old @waiting)[at], done[at]) }
 
-    written = @write_mended(lines, reserved)
+    written = @write_mended(lines, taken)
     spec done += [written]
   }
 }

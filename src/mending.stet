@@ -18,9 +18,9 @@ pub table Mend | title: Str {
 // A sentence's lines, and the mends that changed them.
 pub data Mended { lines: List<Line>, mends: List<Mend> = [] }
 
-fn Mended.apply(edit self, mend: Mend, new_name: Str?) {
+fn Mended.apply(edit self, mend: Mend, new_name: Str) {
   claim if mend == :sent_id {
-    @lines == old @lines or (new_name is some(name) and gains_name(old @lines, name, @lines))
+    @lines == old @lines or gains_name(old @lines, new_name, @lines)
   } else {
     keeps_analysis(old @lines, @lines)
   }
@@ -28,7 +28,7 @@ fn Mended.apply(edit self, mend: Mend, new_name: Str?) {
   claim if @mends.is_empty() { self == old self }
 
   proposed: List<Line>? = match mend {
-    :sent_id => if new_name is some(name) { with_name(@lines, name) } else { none }
+    :sent_id => with_name(@lines, new_name)
     :ids => renumbered(@lines)
     :features => with_sorted_features(@lines)
     :spacing => respaced(@lines)
@@ -42,7 +42,7 @@ fn Mended.apply(edit self, mend: Mend, new_name: Str?) {
 
 // A sentence takes the mends only if it then passes. `validator` has judged the sentences before
 // it, and `new_name` is the sent_id that it may be given if it has none.
-pub fn mend_sentence(lines: [Line], new_name: Str?, validator: Validator) -> Mended {
+pub fn mend_sentence(lines: [Line], new_name: Str, validator: Validator) -> Mended {
   claim is_safely_mended(lines, new_name, result.lines)
   claim if validator.accepts(lines) { result.lines == lines }
   claim result.lines == lines or validator.accepts(result.lines)
@@ -54,7 +54,7 @@ pub fn mend_sentence(lines: [Line], new_name: Str?, validator: Validator) -> Men
   spec var named = mended.lines
   for at, mend in Mend.all {
     invariant if at == 0 or mended.mends.is_empty() { mended.lines == lines }
-    invariant named == lines or (new_name is some(name) and gains_name(lines, name, named))
+    invariant named == lines or gains_name(lines, new_name, named)
     invariant keeps_analysis(named, mended.lines)
 
     mended.apply(mend, new_name)

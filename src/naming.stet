@@ -1,8 +1,7 @@
 // Mends a missing sent_id.
 import ./analysis { gains_name }
-import ./blocks { Block, Line }
-import ./draft { comment_of, find_comment, value_of }
-import ./validator { Validator, is_correct, is_name }
+import ./blocks { Line }
+import ./draft { comment_of, find_comment, read_comment, value_of }
 
 pub fn has_name(lines: [Line]) -> Bool {
   claim result == (value_of("sent_id", lines) is not none)
@@ -31,31 +30,29 @@ pub spec fn is_name_in(lines: [Line], name: Str) -> Bool {
   }
 }
 
-// True if one of these sentences is correct, and is the first of them to have this sent_id.
-pub spec fn passes_as(name: Str, sentences: [List<Line>]) -> Bool {
-  any at in 0..sentences.size {
-    is_correct(sentences[at])
-      and value_of("sent_id", sentences[at]) == name
-      and every earlier in 0..at { value_of("sent_id", sentences[earlier]) != name }
+pub fn add_names(lines: [Line], edit names: Set<Text>) {
+  claim every name: Text {
+    names.has(name) == ((old names).has(name) or is_name_in(lines, name))
+  }
+
+  for at, line in lines {
+    invariant every name: Text {
+      names.has(name) == ((old names).has(name) or is_name_in(lines[..at], name))
+    }
+
+    if read_comment(line) is some(comment) and comment.key == "sent_id" { names.add(comment.value) }
   }
 }
 
-// The sent_ids of those sentences that pass as they are.
-pub fn passing_names(sentences: [List<Line>]) -> Set<Text> {
-  claim every name: Text { result.has(name) == passes_as(name, sentences) }
+// The first of sN, sN-2, sN-3 and so on that isn't taken, where N is the sentence's place.
+pub fn free_name(place: Size, taken: Set<Text>) -> Text {
+  claim not taken.has(result)
 
-  var names = Set<Text>(), validator = Validator()
-  for at, lines in sentences {
-    invariant every name: Text { names.has(name) == passes_as(name, sentences[..at]) }
-    invariant every name: Text {
-      validator.has_seen(name)
-        == (is_name(name)
-          and any earlier in 0..at { value_of("sent_id", sentences[earlier]) == name })
-    }
-
-    if not has_name(lines) { continue }  // It can't pass, and judging it takes time.
-    if validator.judge(Block { lines }).verdict is :passed(name, _) { names.add(name) }
+  var name = "s{place}", attempt = 1
+  while taken.has(name) {
+    attempt += 1
+    name = "s{place}-{attempt}"
   }
 
-  names
+  name
 }

@@ -152,8 +152,6 @@ pub fn Validator.judge(edit self, block: Block) -> Report {
   Report { verdict, mistakes }
 }
 
-pub spec fn Validator.has_seen(self, name: Str) -> Bool { @name_lines.has(name) }
-
 pub spec fn Validator.accepts(self, lines: [Line]) -> Bool {
   is_correct(lines) and value_of("sent_id", lines) is some(name) and not @name_lines.has(name)
 }

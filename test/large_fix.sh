@@ -43,11 +43,15 @@ expect_mended() {
 expect_mended 50000 20
 expect_mended 1 200000
 
-# The second half passes, and has every name that the first half would get, so nothing changes.
+# The second half has every name sN of the first half, which gets sN-2 instead.
 generate 25000 2 0 > correct
 grep -v '^# sent_id' correct | cat - correct > file
-code=0
-"$PROGRAM" -q --fix out file 2> err || code=$?
-[ "$code" -eq 1 ]
-cmp file out
-[ "$(tail -n 1 err)" = '25,000 of 50,000 sentences passed, 25,000 mistakes' ]
+"$PROGRAM" -q --fix out file 2> err
+sed 's/^# sent_id.*/&-2/' correct | cat - correct | cmp - out
+[ "$(tail -n 1 err)" = '50,000 of 50,000 sentences passed, 0 mistakes' ]
+
+# The first sentence finds its name quickly, though 200,000 are taken.
+generate 200000 1 0 | sed 's/^# sent_id = s/&1-/; s/= s1-1$/= s1/' > correct
+generate 1 1 0 | grep -v '^# sent_id' | cat - correct > file
+"$PROGRAM" -q --fix out file 2> err
+[ "$(head -n 1 out)" = '# sent_id = s1-200001' ]
