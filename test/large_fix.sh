@@ -55,3 +55,13 @@ generate 200000 1 0 | sed 's/^# sent_id = s/&1-/; s/= s1-1$/= s1/' > correct
 generate 1 1 0 | grep -v '^# sent_id' | cat - correct > file
 "$PROGRAM" -q --fix out file 2> err
 [ "$(head -n 1 out)" = '# sent_id = s1-200001' ]
+
+# Damage at the very end of a large file is refused, with nothing written.
+printf '# \000\n' >> file
+cp file before
+code=0
+"$PROGRAM" --fix file file > out 2> err || code=$?
+[ "$code" -eq 2 ]
+cmp before file
+[ ! -s out ]
+[ "$(cut -d : -f 1,2 err)" = file:800004 ]
