@@ -103,9 +103,9 @@ first line, as in `out.conllu:5: mended sent_id, spacing`. All line numbers are 
 1. **sent_id,** if there's no `# sent_id =` comment. The line `# sent_id = sN` goes directly before the
    `# text` comment. N is the sentence's place in the file, from 1, counting those that fail too. This
    is the only line, other than a blank one, that mending adds. A sent_id comment that's there is never
-   changed or added to, even if it's empty or has a space in its name. **If any sent_id comment in the input
-   has `sN`,** earlier or later, and whether its sentence passes or fails, the name is the first of
-   `sN-2`, `sN-3` and so on that none has.
+   changed or added to, even if it's empty or has a space in its name. **If any sent_id comment in the
+   input has `sN`,** earlier or later, and whether its sentence passes or fails, the name is the first
+   of `sN-2`, `sN-3` and so on that none has.
 2. **IDs,** if they're out of place. Lines never move. Words are numbered from 1, and the empty nodes
    after word n become n.1, n.2 and so on. Each HEAD, both ends of each range and the head of each
    DEPS item follow the node that they named, and DEPS is then sorted by head. Nothing is renumbered
@@ -119,8 +119,9 @@ first line, as in `out.conllu:5: mended sent_id, spacing`. All line numbers are 
 
 OUT is replaced in one step, once all the input has been read, so it's never left half written. Until
 then the copy is held in memory, which takes about as much as the file's size, or about twice that
-if a sent_id is missing. If the disk reports an error after that step, the old contents are put back,
-as far as the disk allows. OUT is saved before its trees are printed, and stays saved if they can't be.
+if a sent_id is missing, and several times more if the sentences are very short. If the disk reports
+an error after that step, the old contents are put back, as far as the disk allows. OUT is saved before
+its trees are printed, and stays saved if they can't be.
 
 ## What's proved, and what's tested
 **Splitting a file.** Proved, for each line that's read:
@@ -143,6 +144,7 @@ Only tested: that over a whole file a missing blank line changes nothing else.
   root, every other head is the ID of another of its words, and no word is its own ancestor.
 - A sentence that fails has a mistake at one of its own lines, and none elsewhere but those of
   layout. Its mistakes are in the order of their lines.
+- A damaged line is always blamed, and its sentence fails.
 - A line that's wrong in its encoding or its columns, or is a comment after a node, is blamed by its
   own number, and those checks blame no other. The check of IDs picks the first that's out of place.
 
@@ -159,8 +161,8 @@ lines is blamed for its text, its tree, its sent_id or a missing or repeated com
 Only tested: writing a label from that word, ID and range, printing each row with its own label,
 and where the bars go.
 
-**Mending.** These proofs start from a sentence whose layout is already mended, so they don't show that
-mending layout is harmless. It can damage a UTF-16 or compressed file: see REVIEWS.md. Proved:
+**Mending.** Proved, of each sentence's lines as the check reads them:
+- They're refused if and only if one of them is damaged.
 - A sentence gains one line at most, and only if it had no sent_id. That's a `# sent_id` comment directly
   before its text, and the name is in no sent_id comment of the input.
 - Its own lines are all copied, in the same order, and one empty line follows them.
@@ -172,6 +174,7 @@ mending layout is harmless. It can damage a UTF-16 or compressed file: see REVIE
   checked for each sentence before it takes its mends.
 
 Only tested:
+- the line number and the wording of a refusal
 - that a sentence which can be mended is, and just as described above
 - that a new name is the first free one for its sentence's place, and that no two new names are the same
 - keeping track of the sent_ids that have been used, to tell whether a mended sentence passes
@@ -183,10 +186,11 @@ Only tested:
 **The whole command.** Proved:
 - It changes files only through Stet's atomic save, which replaces a file in one step.
 - A run that names no input, as a file or as `-`, never creates or changes a file.
+- `--fix` saves nothing if any line that reached mending is damaged.
 - No line that it prints has a control character or a mark of direction. The help and the report of
   a wrong option are left out of that proof, and only the report is tested for it.
 - No index, sum or requirement in its own code can fail, apart from its counts of lines, sentences,
-  mistakes and files. Those are checked at run time, and have room for at least 2^56.
+  mistakes, files and names tried. Those are checked at run time, and have room for at least 2^56.
 - Judging a sentence and outlining its tree always come to an end.
 
 Only tested: that Stet's libraries don't crash on damaged input, and the loop in src/main.stet, which
@@ -197,5 +201,5 @@ to undo generated slips exactly, also at those sizes. That OUT is whole or as it
 kill, a power cut and a failing disk at each file operation.
 
 It's proved that `--fix` saves only after its reading has ended without reporting a failure. That it has
-then read all of the input that was named is only tested. So is that, with no input named, it exits with 2
-and leaves standard input unread.
+then read all of the input that was named, and handed each sentence to mending, is only tested. So is
+that, with no input named, it exits with 2 and leaves standard input unread.
