@@ -164,7 +164,8 @@ and where the bars go.
 **Mending.** Proved, of each sentence's lines as the check reads them:
 - They're refused if and only if one of them is damaged.
 - A sentence gains one line at most, and only if it had no sent_id. That's a `# sent_id` comment directly
-  before its text, and the name is in no sent_id comment of the input.
+  before its text, and the name is the first of `sN`, `sN-2` and so on that no sent_id comment of
+  the input has.
 - Its own lines are all copied, in the same order, and one empty line follows them.
 - Comments, forms, lemmas, tags and each DEPREL are the same, byte for byte. FEATS has the same names
   with the same values. MISC has the same items in the same order, apart from `SpaceAfter=`, `_` and
@@ -176,7 +177,7 @@ and where the bars go.
 Only tested:
 - the line number and the wording of a refusal
 - that a sentence which can be mended is, and just as described above
-- that a new name is the first free one for its sentence's place, and that no two new names are the same
+- that N in a new name is its sentence's place, and that no two new names are the same
 - keeping track of the sent_ids that have been used, to tell whether a mended sentence passes
 - all that happens to DEPS and to the ends of ranges
 - the report of what was mended

@@ -3,7 +3,7 @@ import ./analysis { is_safely_mended, keeps_analysis }
 import ./blocks { Block, Line, Splitter }
 import ./damage { first_damaged, is_damaged }
 import ./mending { Mend, mend_sentence }
-import ./naming { add_names, free_name, has_name, is_name_in }
+import ./naming { add_names, free_name, has_name, is_first_free, is_name_in }
 import ./validator { Validator }
 
 // The mends that changed the sentence that starts on this line of the copy.
@@ -41,17 +41,13 @@ fn MendedFile.write_sentence(edit self, lines: [Line]) {
   @write_line("")
 }
 
-// If the sentence gains a name, it's not one of these.
-spec fn is_mended_avoiding(names: Set<Text>, before: [Line], after: [Line]) -> Bool {
-  any name: Text {
-    not names.has(name) and is_safely_mended(before, name, after)
-  }
-}
-
 // Returns the lines as they were written.
 fn MendedFile.write_mended(edit self, lines: [Line], taken: Set<Text>) -> List<Line> {
   // A sentence adds its lines, with their analysis and perhaps a name, and then one empty line.
-  claim is_mended_avoiding(taken, lines, result)
+  claim any name: Text {
+    is_first_free(name, @sentence_count, taken) and is_safely_mended(lines, name, result)
+  }
+
   claim @bytes == old @bytes + ended_lines(result) + ['\n']
 
   @sentence_count += 1
@@ -102,6 +98,15 @@ pub fn MendedFile.add(edit self, block: Block) {
 
 spec fn ended_sentences(sentences: [List<Line>]) -> [u8] {
   sentences.flat_map(lines => ended_lines(lines) + ['\n'])
+}
+
+// If the sentence gains a name, it's the first for some place that isn't one of these.
+spec fn is_mended_avoiding(names: Set<Text>, before: [Line], after: [Line]) -> Bool {
+  any place: Size {
+    any name: Text {
+      is_first_free(name, place, names) and is_safely_mended(before, name, after)
+    }
+  }
 }
 
 // Completes the copy, once the last block has been added.

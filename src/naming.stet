@@ -44,12 +44,33 @@ pub fn add_names(lines: [Line], edit names: Set<Text>) {
   }
 }
 
-// The first of sN, sN-2, sN-3 and so on that isn't taken, where N is the sentence's place.
+// The names that a sentence may get are sN, sN-2, sN-3 and so on, where N is its place.
+spec fn nth_name(place: Size, attempt: Int) -> [u8] {
+  if attempt == 1 {
+    ['s'] + decimal(place)
+  } else {
+    ['s'] + decimal(place) + ['-'] + decimal(attempt)
+  }
+}
+
+pub spec fn is_first_free(name: Str, place: Size, taken: Set<Text>) -> Bool {
+  not taken.has(name) and any attempt: Int {
+    attempt >= 1 and name.bytes == nth_name(place, attempt) and every earlier in 1..attempt {
+      any other: Text { taken.has(other) and other.bytes == nth_name(place, earlier) }
+    }
+  }
+}
+
 pub fn free_name(place: Size, taken: Set<Text>) -> Text {
-  claim not taken.has(result)
+  claim is_first_free(result, place, taken)
 
   var name = "s{place}", attempt = 1
   while taken.has(name) {
+    invariant attempt >= 1 and name.bytes == nth_name(place, attempt)
+    invariant every earlier in 1..attempt {
+      any other: Text { taken.has(other) and other.bytes == nth_name(place, earlier) }
+    }
+
     attempt += 1
     name = "s{place}-{attempt}"
   }
