@@ -35,11 +35,7 @@ pub fn add_names(lines: [Line], edit names: Set<Text>) {
     names.has(name) == ((old names).has(name) or is_name_in(lines, name))
   }
 
-  for at, line in lines {
-    invariant every name: Text {
-      names.has(name) == ((old names).has(name) or is_name_in(lines[..at], name))
-    }
-
+  for line in lines {
     if read_comment(line) is some(comment) and comment.key == "sent_id" { names.add(comment.value) }
   }
 }
