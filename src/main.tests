@@ -5,11 +5,10 @@ import server/scenarios {
 }
 import ./joins
 import ./model
-import ./samples { tabbed }
+import ./samples { sentence, tabbed, tree_of, unended }
 import ./slips { Slip, slipped }
 
-const good = "# sent_id = a\n# text = Go\n1\tGo\tgo\tVERB\t_\t_\t0\troot\t_\t_\n\n"
-const good_tree = "# a: Go\n1 Go (VERB, root)\n\n"
+const good = sentence("a", "Go")
 const bad = "\n"
 
 fn with_tool(scene: fn()) {
@@ -18,8 +17,10 @@ fn with_tool(scene: fn()) {
 
 test "a valid file exits with 0, whether it's named or piped" with scenarios {
   with_tool(() => {
-    expect run_command(each("good", "", "-"), input: good)
-      == CommandResult { stdout: good_tree, stderr: "1 of 1 sentence passed, 0 mistakes\n" }
+    expect run_command(each("good", "", "-"), input: good) == CommandResult {
+      stdout: tree_of("a", "Go"),
+      stderr: "1 of 1 sentence passed, 0 mistakes\n",
+    }
   })
 }
 
@@ -27,7 +28,7 @@ test "mistakes are reported by file and line, and exit with 1" with scenarios {
   with_tool(() => {
     expect run_command("bad good -", input: bad) == CommandResult {
       exit_code: 1,
-      stdout: good_tree,
+      stdout: tree_of("a", "Go"),
       stderr: "bad:1: extra blank line\n<stdin>:1: extra blank line\n1 of 1 sentence passed, 2 mistakes\n",
     }
   })
@@ -37,7 +38,7 @@ test "an unreadable file exits with 2, and the others are still checked" with sc
   with_tool(() => {
     expect run_command("gone good") == CommandResult {
       exit_code: 2,
-      stdout: good_tree,
+      stdout: tree_of("a", "Go"),
       stderr: "conllu: \"gone\": no such file or folder\n1 of 1 sentence passed, 0 mistakes, 1 unreadable file\n",
     }
   })
@@ -50,12 +51,12 @@ test "an unreadable file's exit code outranks a mistake's" with scenarios {
 }
 
 test "a sentence that ends with its file is still judged" with scenarios {
-  unended = "<stdin>:3: the last sentence must be followed by a blank line"
+  mistake = "<stdin>:3: the last sentence must be followed by a blank line"
   with_tool(() => {
     expect run_command("- good", input: good.trim_suffix(each("\n", "\n\n"))) == CommandResult {
       exit_code: 1,
-      stdout: good_tree + good_tree,
-      stderr: "{unended}\n2 of 2 sentences passed, 1 mistake\n",
+      stdout: tree_of("a", "Go") + tree_of("a", "Go"),
+      stderr: "{mistake}\n2 of 2 sentences passed, 1 mistake\n",
     }
   })
 }
@@ -115,16 +116,10 @@ test "a sentence with a mistake isn't drawn" with scenarios {
 
 const missing_blank = "a blank line is missing before this comment, which starts a new sentence"
 
-const hi = "# sent_id = a\n# text = Hi\n1 Hi _ INTJ _ _ 0 root _ _\n"
-const hi_tree = "# a: Hi\n1 Hi (INTJ, root)\n\n"
-const yo = "# sent_id = b\n# text = Yo\n1 Yo _ INTJ _ _ 0 root _ _\n"
-const yo_tree = "# b: Yo\n1 Yo (INTJ, root)\n\n"
-
-// Checks all that's printed for a file with mistakes, which is given without its last blank line.
+// Checks all that's printed for a file with mistakes.
 fn expect_report(file: Str, trees: Str, mistakes: [Str], summary: Str) {
   stderr = mistakes.map(mistake => "<stdin>:{mistake}\n").join("") + "{summary}\n"
-  expect run_command("", input: tabbed("{file}\n"))
-    == CommandResult { exit_code: 1, stdout: trees, stderr }
+  expect run_command("", input: file) == CommandResult { exit_code: 1, stdout: trees, stderr }
 }
 
 test "correct sentences pass with no blank line between them" with scenarios {
@@ -140,12 +135,14 @@ test "correct sentences pass with no blank line between them" with scenarios {
   del_tree = "# c: del\n2 el (DET, root) [1-2 del]\n└── 1 de (ADP, case) [1-2 del]\n\n"
   go = "# sent_id = d\n# text = Go\n0.1 you _ _ _ _ _ _ _ _\n1 Go _ VERB _ _ 0 root _ _\n"
   go_tree = "# d: Go\n1 Go (VERB, root)\n\n"
+  (hi, hi_tree) = (unended(sentence("a", "Hi")), tree_of("a", "Hi"))
   at_4 = "4: {missing_blank}"
+  summary = "2 of 2 sentences passed, 1 mistake"
   with_tool(() => {
-    expect_report(hi + yo, hi_tree + yo_tree, [at_4], "2 of 2 sentences passed, 1 mistake")
-    expect_report("{hi}{del}\n", hi_tree + del_tree, [at_4], "2 of 2 sentences passed, 1 mistake")
+    expect_report(hi + sentence("b", "Yo"), hi_tree + tree_of("b", "Yo"), [at_4], summary)
+    expect_report(hi + tabbed("{del}\n\n"), hi_tree + del_tree, [at_4], summary)
     expect_report(
-      "{hi}{del}\n{go}",
+      hi + tabbed("{del}\n{go}\n"),
       hi_tree + del_tree + go_tree,
       [at_4, "11: {missing_blank}"],
       "3 of 3 sentences passed, 2 mistakes",
@@ -154,23 +151,24 @@ test "correct sentences pass with no blank line between them" with scenarios {
 }
 
 test "a mistake beside a missing blank line fails only its own sentence" with scenarios {
+  (hi, yo) = (unended(sentence("a", "Hi")), sentence("b", "Yo"))
   at_4 = "4: {missing_blank}"
   with_tool(() => {
     expect_report(
-      hi + yo.replace("1 Yo", "1 Ya"),
-      hi_tree,
+      hi + yo.replace("\tYo", "\tYa"),
+      tree_of("a", "Hi"),
       [at_4, `6: token "Ya" doesn't match the text, which continues "Yo"`],
       "1 of 2 sentences passed, 2 mistakes",
     )
     expect_report(
-      hi.replace("0 root", "1 dep") + yo,
-      yo_tree,
+      hi.replace("0\troot", "1\tdep") + yo,
+      tree_of("b", "Yo"),
       ["3: the sentence has no root (no word has HEAD 0)", "3: word 1 is its own head", at_4],
       "1 of 2 sentences passed, 3 mistakes",
     )
     expect_report(
-      hi + yo.replace("= b", "= a"),
-      hi_tree,
+      hi + sentence("a", "Yo"),
+      tree_of("a", "Hi"),
       [at_4, `4: sent_id "a" was already used on line 1`],
       "1 of 2 sentences passed, 2 mistakes",
     )
@@ -194,14 +192,15 @@ test "other comments among the words, and IDs that just restart, fail their sent
     1 de _ ADP _ _ 2 case _ _
     2 el _ DET _ _ 0 root _ _
     """
+  hi = unended(sentence("a", "Hi"))
   late = "4: a comment must come before its sentence's words (is a blank line missing?)"
   summary = "0 of 1 sentence passed, 1 mistake"
   with_tool(() => {
-    expect_report("{before_word_2}\n", "", [late], summary)
-    expect_report("{before_any_word}\n", "", [late], summary)
-    expect_report("{hi}# note = check\n", "", [late], summary)
+    expect_report(tabbed("{before_word_2}\n\n"), "", [late], summary)
+    expect_report(tabbed("{before_any_word}\n\n"), "", [late], summary)
+    expect_report("{hi}# note = check\n\n", "", [late], summary)
     expect_report(
-      "{hi}1 Yo _ INTJ _ _ 0 root _ _\n",
+      hi + tabbed("1 Yo _ INTJ _ _ 0 root _ _\n\n"),
       "",
       ["4: expected word 2, but found 1"],
       summary,
@@ -210,17 +209,14 @@ test "other comments among the words, and IDs that just restart, fail their sent
 }
 
 test "a byte-order mark where two files were joined fails neither sentence" with scenarios {
+  (hi, yo) = (sentence("a", "Hi"), sentence("b", "Yo"))
+  trees = tree_of("a", "Hi") + tree_of("b", "Yo")
   marked = "the line starts with a byte-order mark (were two files joined?)"
   with_tool(() => {
+    expect_report("{hi}\u{feff}{yo}", trees, ["5: {marked}"], "2 of 2 sentences passed, 1 mistake")
     expect_report(
-      "{hi}\n\u{feff}{yo}",
-      hi_tree + yo_tree,
-      ["5: {marked}"],
-      "2 of 2 sentences passed, 1 mistake",
-    )
-    expect_report(
-      "{hi}\u{feff}{yo}",
-      hi_tree + yo_tree,
+      "{unended(hi)}\u{feff}{yo}",
+      trees,
       ["4: {missing_blank}", "4: {marked}"],
       "2 of 2 sentences passed, 2 mistakes",
     )
@@ -415,7 +411,7 @@ const one_passed = "1 of 1 sentence passed, 0 mistakes\n"
 test "--fix copies a correct file, whether it's named or piped" with scenarios {
   with_tool(() => {
     expect run_command("--fix out {each("good", "-")}", input: good)
-      == CommandResult { stdout: good_tree, stderr: one_passed }
+      == CommandResult { stdout: tree_of("a", "Go"), stderr: one_passed }
     expect read_file("out") == good
   })
 }
@@ -450,16 +446,17 @@ test "--fix makes an empty file of one with no sentences" with scenarios {
 }
 
 test "--fix copies a failing sentence's bytes, and reports it by OUT's lines" with scenarios {
+  (hi, yo) = (sentence("a", "Hi"), sentence("b", "Yo"))
   wrong = "# a\r\u{feff} \u{1} "
   with_tool(() => {
-    expect run_command("--fix out -", input: "\n\n{tabbed(hi)}{wrong}\r\n{tabbed(yo)}")
+    expect run_command("--fix out -", input: "\n\n{unended(hi)}{wrong}\r\n{unended(yo)}")
       == CommandResult {
         exit_code: 1,
-        stdout: hi_tree,
+        stdout: tree_of("a", "Hi"),
         stderr: "out: mended layout\nout:5: the line has a carriage return inside it\n1 of 2 sentences passed, 1 mistake\n",
       }
 
-    expect read_file("out") == "{tabbed(hi)}\n{wrong}\n{tabbed(yo)}\n"
+    expect read_file("out") == "{hi}{wrong}\n{yo}"
   })
 }
 
@@ -479,7 +476,7 @@ const no_input = CommandResult {
 }
 
 test "--fix with no input is a wrong option, whatever is on standard input" with scenarios {
-  input: Text = each("", "dev.conllu\ntest.conllu\n", tabbed("{hi}\n"))
+  input: Text = each("", "dev.conllu\ntest.conllu\n", sentence("a", "Hi"))
   with_tool(() => {
     result = run_command("{each("", "-q")} --fix {each("good", "out")}", input: input)
     expect read_file("good") == good and read_file("out") is none
@@ -529,35 +526,36 @@ test "--fix reports no mends if OUT can't be written" with scenarios {
 
 test "--fix writes OUT whole or not at all, whatever fails" with scenarios {
   with_tool(() => {
-    write_file("in", tabbed(hi + yo))
+    write_file("in", unended(sentence("a", "Hi")) + unended(sentence("b", "Yo")))
     check_all_or_nothing("--fix {each("in", "good", "out")} in")
   })
 }
 
 test "two runs of --fix can write one file at the same time" with scenarios {
   with_tool(() => {
-    write_file("in", tabbed(hi + yo))
+    write_file("in", unended(sentence("a", "Hi")) + unended(sentence("b", "Yo")))
     check_concurrent("--fix in in", "--fix in in")
     check_concurrent("--fix out in", "--fix out good")
   })
 }
 
 test "--fix reports a mended sentence by its first line in OUT" with scenarios {
-  unsorted = yo.replace("_ _ 0", "_ B=X|A=X 0")
+  hi = sentence("a", "Hi")
+  input = "\n\n" + unended(hi) + unended(sentence("b", "Yo", "B=X|A=X"))
   with_tool(() => {
-    expect run_command("--fix out -", input: tabbed("\n\n{hi}{unsorted}")) == CommandResult {
-      stdout: hi_tree + yo_tree,
+    expect run_command("--fix out -", input: input) == CommandResult {
+      stdout: tree_of("a", "Hi") + tree_of("b", "Yo"),
       stderr: "out: mended layout\nout:5: mended FEATS\n2 of 2 sentences passed, 0 mistakes\n",
     }
 
-    expect read_file("out") == tabbed("{hi}\n{yo.replace("_ _ 0", "_ A=X|B=X 0")}\n")
+    expect read_file("out") == hi + sentence("b", "Yo", "A=X|B=X")
   })
 }
 
 test "--fix doesn't mend a sentence whose sent_id was used, even by one that failed"
     with scenarios {
-  unsorted = hi.replace("_ _ 0", "_ B=X|A=X 0")
-  input = tabbed("{each(hi, hi.replace("root", "dep"))}\n{unsorted}\n")
+  hi = sentence("a", "Hi")
+  input = each(hi, hi.replace("root", "dep")) + sentence("a", "Hi", "B=X|A=X")
   with_tool(() => {
     result = run_command("--fix out -", input: input)
     expect result.exit_code == 1 and not result.stderr.contains("mended")
@@ -625,14 +623,15 @@ test "--fix renumbers a sentence in place" with scenarios {
     │   └── 4 gran (ADJ, amod)
     └── 6 . (PUNCT, punct)
     """
+  hi = sentence("a", "Hi")
   with_tool(() => {
-    write_file("t", tabbed("{hi}\n{before}\n\n"))
+    write_file("t", hi + tabbed("{before}\n\n"))
     expect run_command("--fix t t") == CommandResult {
-      stdout: "{hi_tree}{tree}\n\n",
+      stdout: "{tree_of("a", "Hi")}{tree}\n\n",
       stderr: "t:5: mended IDs, spacing\n2 of 2 sentences passed, 0 mistakes\n",
     }
 
-    expect read_file("t") == tabbed("{hi}\n{after}\n\n")
+    expect read_file("t") == hi + tabbed("{after}\n\n")
   })
 }
 
@@ -673,9 +672,10 @@ test "--fix leaves a sentence alone if a deleted word is still a head, or still 
 }
 
 test "--fix mends layout around a sentence that it can't mend" with scenarios {
-  failing = yo.replace("_ _ 0 root", "_ Number=Sing|Case=Nom 0 dep")
+  hi = sentence("a", "Hi")
+  failing = sentence("b", "Yo", "Number=Sing|Case=Nom").replace("root", "dep")
   oh = "# sent_id = c\n# text = Oh!\n1 Oh _ INTJ _ _ 0 root _ _\n2 ! _ PUNCT _ _ 1 punct _ _\n"
-  input = tabbed("\u{feff}\n\n{hi}{failing}\n~\n{oh}").replace("\n", "\r\n")
+  input = "\u{feff}\n\n{unended(hi)}{failing} \n{tabbed(oh)}".replace("\n", "\r\n")
   report = """
     out: mended layout
     out:9: mended spacing
@@ -686,22 +686,14 @@ test "--fix mends layout around a sentence that it can't mend" with scenarios {
   with_tool(() => {
     expect run_command("--fix out -", input: input) == CommandResult {
       exit_code: 1,
-      stdout: "{hi_tree}# c: Oh!\n1 Oh (INTJ, root)\n└── 2 ! (PUNCT, punct)\n\n",
+      stdout: "{tree_of("a", "Hi")}# c: Oh!\n1 Oh (INTJ, root)\n└── 2 ! (PUNCT, punct)\n\n",
       stderr: "{report}\n",
     }
 
     expect read_file("out")
-      == tabbed("{hi}\n{failing}\n{oh.replace("root _ _", "root _ SpaceAfter=No")}\n")
+      == hi + failing + tabbed("{oh.replace("root _ _", "root _ SpaceAfter=No")}\n")
   })
 }
-
-// A sentence of one word with no sent_id, and the blank line after it.
-fn unnamed(word: Str) -> Text {
-  tabbed("# text = {word}\n1 {word} _ INTJ _ _ 0 root _ _\n\n")
-}
-
-fn named(name: Str, word: Str) -> Text { "# sent_id = {name}\n{unnamed(word)}" }
-fn tree_of(name: Str, word: Str) -> Text { "# {name}: {word}\n1 {word} (INTJ, root)\n\n" }
 
 const no_name = `the sentence has no "# sent_id =" comment`
 
@@ -717,16 +709,17 @@ test "a missing sent_id is a mistake until --fix numbers its sentence" with scen
   trees = tree_of("s1", "Hi") + tree_of("s2", "Yo")
   summary = "2 of 2 sentences passed, 0 mistakes"
   with_tool(() => {
-    expect run_command("", input: unnamed("Hi")) == CommandResult {
+    expect run_command("", input: sentence(none, "Hi")) == CommandResult {
       exit_code: 1,
       stderr: "<stdin>:1: {no_name}\n0 of 1 sentence passed, 1 mistake\n",
     }
 
-    expect_fix(unnamed("Hi") + unnamed("Yo"), named("s1", "Hi") + named("s2", "Yo"), trees, [
-      "t:1: mended sent_id",
-      "t:5: mended sent_id",
-      summary,
-    ])
+    expect_fix(
+      sentence(none, "Hi") + sentence(none, "Yo"),
+      sentence("s1", "Hi") + sentence("s2", "Yo"),
+      trees,
+      ["t:1: mended sent_id", "t:5: mended sent_id", summary],
+    )
     expect run_command("t") == CommandResult { stdout: trees, stderr: "{summary}\n" }
   })
 }
@@ -749,20 +742,23 @@ test "--fix adds a sent_id along with the other mends, and reports it first" wit
     """
   tree =
     "# s2: Dogs bark.\n2 bark (VERB, root)\n├── 1 Dogs (NOUN, nsubj)\n└── 3 . (PUNCT, punct)\n\n"
+  hi = sentence("a", "Hi")
   with_tool(
-    () => expect_fix(tabbed("{hi}\n{before}\n\n"), tabbed("{hi}\n{after}\n\n"), hi_tree + tree, [
-      "t:5: mended sent_id, IDs, FEATS, spacing",
-      "2 of 2 sentences passed, 0 mistakes",
-    ])
+    () => expect_fix(
+      hi + tabbed("{before}\n\n"),
+      hi + tabbed("{after}\n\n"),
+      tree_of("a", "Hi") + tree,
+      ["t:5: mended sent_id, IDs, FEATS, spacing", "2 of 2 sentences passed, 0 mistakes"],
+    )
   )
 }
 
 test "--fix counts a sentence that would still fail, but doesn't name it" with scenarios {
-  failing = unnamed("Yo").replace("\tYo", "\tYa")
+  failing = sentence(none, "Yo").replace("\tYo", "\tYa")
   with_tool(
     () => expect_fix(
-      unnamed("Hi") + failing + unnamed("Oh"),
-      named("s1", "Hi") + failing + named("s3", "Oh"),
+      sentence(none, "Hi") + failing + sentence(none, "Oh"),
+      sentence("s1", "Hi") + failing + sentence("s3", "Oh"),
       tree_of("s1", "Hi") + tree_of("s3", "Oh"),
       [
         "t:1: mended sent_id",
@@ -777,7 +773,7 @@ test "--fix counts a sentence that would still fail, but doesn't name it" with s
 }
 
 test "--fix numbers sentences, and not blank lines" with scenarios {
-  input = "\n{unnamed("Hi").trim_suffix("\n")}{unnamed("Yo")}\n{unnamed("Oh").trim_suffix("\n")}"
+  input = "\n{unended(sentence(none, "Hi"))}{sentence(none, "Yo")}\n{unended(sentence(none, "Oh"))}"
   report = """
     out: mended layout
     out:1: mended sent_id
@@ -791,17 +787,17 @@ test "--fix numbers sentences, and not blank lines" with scenarios {
       stderr: "{report}\n",
     }
 
-    expect read_file("out") == named("s1", "Hi") + named("s2", "Yo") + named("s3", "Oh")
+    expect read_file("out") == sentence("s1", "Hi") + sentence("s2", "Yo") + sentence("s3", "Oh")
   })
 }
 
 test "--fix doesn't name a sentence that has a wrong sent_id, or no text" with scenarios {
-  left = "# sent_id =\n{unnamed("Hi")}{named("my two", "Yo")}"
+  left = "# sent_id =\n{sentence(none, "Hi")}{sentence("my two", "Yo")}"
     + tabbed("1 Ah _ INTJ _ _ 0 root _ _\n\n# old_sent_id = x\n")
   with_tool(
     () => expect_fix(
-      left + unnamed("Oh"),
-      left + named("s4", "Oh"),
+      left + sentence(none, "Oh"),
+      left + sentence("s4", "Oh"),
       tree_of("s4", "Oh"),
       [
         "t:11: mended sent_id",
@@ -828,7 +824,7 @@ test "--fix tells a sent_id and a text from other comments as the check does" wi
       tree_of("s1", "Hi"),
       ["t:1: mended sent_id", one_passed.trim()],
     )
-    expect_fix(has_name.replace("A=X|B=X", "B=X|A=X"), has_name, hi_tree, [
+    expect_fix(has_name.replace("A=X|B=X", "B=X|A=X"), has_name, tree_of("a", "Hi"), [
       "t:1: mended FEATS",
       one_passed.trim(),
     ])
@@ -838,8 +834,8 @@ test "--fix tells a sent_id and a text from other comments as the check does" wi
 test "--fix counts comments with no words as a sentence, as the summary does" with scenarios {
   with_tool(
     () => expect_fix(
-      "# newdoc\n\n{unnamed("Hi")}",
-      "# newdoc\n\n{named("s2", "Hi")}",
+      "# newdoc\n\n{sentence(none, "Hi")}",
+      "# newdoc\n\n{sentence("s2", "Hi")}",
       tree_of("s2", "Hi"),
       [
         "t:3: mended sent_id",
@@ -855,8 +851,8 @@ test "--fix counts comments with no words as a sentence, as the summary does" wi
 test "--fix doesn't take the name of a later sentence that passes" with scenarios {
   with_tool(
     () => expect_fix(
-      unnamed("Hi") + unnamed("Yo") + named("s1", "Oh"),
-      named("s1-2", "Hi") + named("s2", "Yo") + named("s1", "Oh"),
+      sentence(none, "Hi") + sentence(none, "Yo") + sentence("s1", "Oh"),
+      sentence("s1-2", "Hi") + sentence("s2", "Yo") + sentence("s1", "Oh"),
       tree_of("s1-2", "Hi") + tree_of("s2", "Yo") + tree_of("s1", "Oh"),
       ["t:1: mended sent_id", "t:5: mended sent_id", "3 of 3 sentences passed, 0 mistakes"],
     )
@@ -864,11 +860,11 @@ test "--fix doesn't take the name of a later sentence that passes" with scenario
 }
 
 test "--fix doesn't take a name that only a later, failing sentence has" with scenarios {
-  failing = named("s1", "Yo").replace("\tYo", "\tYa")
+  failing = sentence("s1", "Yo").replace("\tYo", "\tYa")
   with_tool(
     () => expect_fix(
-      unnamed("Hi") + failing,
-      named("s1-2", "Hi") + failing,
+      sentence(none, "Hi") + failing,
+      sentence("s1-2", "Hi") + failing,
       tree_of("s1-2", "Hi"),
       [
         "t:1: mended sent_id",
@@ -883,8 +879,8 @@ test "--fix doesn't take a name that only a later, failing sentence has" with sc
 test "--fix doesn't give a name that an earlier sentence has used" with scenarios {
   with_tool(
     () => expect_fix(
-      named("s2", "Hi") + unnamed("Yo"),
-      named("s2", "Hi") + named("s2-2", "Yo"),
+      sentence("s2", "Hi") + sentence(none, "Yo"),
+      sentence("s2", "Hi") + sentence("s2-2", "Yo"),
       tree_of("s2", "Hi") + tree_of("s2-2", "Yo"),
       ["t:5: mended sent_id", "2 of 2 sentences passed, 0 mistakes"],
     )
@@ -902,13 +898,13 @@ test "--fix undoes generated slips, and names just those mends" (plans: List<Sli
     with scenarios {
   var input = "", expected = "", notes = ""
   for index, plan in plans.first_items(4) {
-    sentence = plan.slipped("s{index}")
-    if not sentence.mends.is_empty() {
-      notes += "out:{expected.count("\n") + 1}: mended {sentence.mends.join(", ")}\n"
+    sample = plan.slipped("s{index}")
+    if not sample.mends.is_empty() {
+      notes += "out:{expected.count("\n") + 1}: mended {sample.mends.join(", ")}\n"
     }
 
-    input += sentence.before.join("\n") + "\n\n"
-    expected += sentence.after.join("\n") + "\n\n"
+    input += sample.before.join("\n") + "\n\n"
+    expected += sample.after.join("\n") + "\n\n"
   }
 
   with_tool(() => {
@@ -1103,10 +1099,10 @@ fn nth_name(number: Int, attempt: Int) -> Text {
 
 fn NamePlan.name(self) -> Text? { nth_name(try @number, @attempt) }
 
-fn sentence_with(name: Text?, fault: Fault) -> Text {
-  sent_id = if name is some(given) { "# sent_id = {given}\n" } else { "" }
-  tabbed("# newpar\n{sent_id}# text = a\n# note\n1 a _ X _ {fault.features} 0 root _ _\n\n")
-}
+// Puts a comment on each side of a sentence's own, so that a new sent_id could go in a wrong place.
+fn with_remarks(text: Str) -> Text { "# newpar\n" + text.replace("\n1\t", "\n# note\n1\t") }
+
+fn NamePlan.text(self) -> Text { with_remarks(sentence(@name(), "a", @fault.features)) }
 
 // Works out OUT from the rule in README.md.
 fn expect_numbered(plans: [NamePlan]) {
@@ -1118,13 +1114,13 @@ fn expect_numbered(plans: [NamePlan]) {
     name = plan.name() else free[0]
     passes = plan.fault != :hopeless and plans[..at].all(earlier => earlier.name() != name)
     expected += if passes {
-      sentence_with(name, :correct)
+      with_remarks(sentence(name, "a", Fault.correct.features))
     } else {
-      sentence_with(plan.name(), plan.fault)
+      plan.text()
     }
   }
 
-  expect_safe_fix(plans.map(plan => sentence_with(plan.name(), plan.fault)).join(""))
+  expect_safe_fix(plans.map(plan => plan.text()).join(""))
   expect read_file("out") == expected
 }
 
@@ -1177,13 +1173,13 @@ fn utf16(text: Str) -> List<u8> {
 }
 
 test "--fix refuses a UTF-16 or compressed file" with scenarios {
-  punjabi = utf16("\u{feff}{named("a", "ਆਉ")}".replace("\n", "\r\n"))
+  punjabi = utf16("\u{feff}{sentence("a", "ਆਉ")}".replace("\n", "\r\n"))
   gzip_start: List<u8> = [0x1f, 0x8b, 8, 0, 0, 0, 0, 0, 0, 3, 0x53, '\r', '\n', '\n', '\n', 0xce]
   with_tool(() => expect_refused(each(punjabi, gzip_start), 1, not_utf8))
 }
 
 test "--fix gives just the first damaged line, by its number in the input" with scenarios {
-  input = concat(["\n\n", unnamed("Hi"), "# caf", [0xe9], "\n# ", [0xff], "\n\n", [0xff]])
+  input = concat(["\n\n", sentence(none, "Hi"), "# caf", [0xe9], "\n# ", [0xff], "\n\n", [0xff]])
   with_tool(() => expect_refused(input, 6, not_utf8))
 }
 
@@ -1207,8 +1203,8 @@ test "--fix doesn't take text that isn't in NFC for damage" with scenarios {
 const has_nul = "the line has a NUL byte"
 
 test "a NUL byte fails its sentence, even in a comment, and --fix refuses the file" with scenarios {
-  unsorted = named("a", "Hi").replace("_\t0", "Number=Sing|Case=Nom\t0")
-  input = "{unsorted}# note = x\u{0}\u{0}\u{0}\u{0}y\n{named("b", "Yo")}{named("c", "Oh")}"
+  unsorted = sentence("a", "Hi", "Number=Sing|Case=Nom")
+  input = "{unsorted}# note = x\u{0}\u{0}\u{0}\u{0}y\n{sentence("b", "Yo")}{sentence("c", "Oh")}"
   report = """
     <stdin>:3: FEATS must list "Case" before "Number"
     <stdin>:5: {has_nul}
@@ -1222,13 +1218,13 @@ test "a NUL byte fails its sentence, even in a comment, and --fix refuses the fi
 }
 
 test "--fix refuses UTF-16 that happens to be valid UTF-8" with scenarios {
-  with_tool(() => expect_refused(utf16(named("a", "Hi").replace("\n", "\r\n")), 1, has_nul))
+  with_tool(() => expect_refused(utf16(sentence("a", "Hi").replace("\n", "\r\n")), 1, has_nul))
 }
 
 const run_in = "a comment has run into this line's MISC (were two files joined?)"
 
 test "--fix refuses joined files in which a sent_id has run into the last word" with scenarios {
-  input = named("a", "Hi").trim_suffix("\n\n") + named("news-7", "Yo")
+  input = sentence("a", "Hi").trim_suffix("\n\n") + sentence("news-7", "Yo")
   with_tool(() => expect_refused(input, 3, run_in))
 }
 
@@ -1247,11 +1243,12 @@ test "--fix doesn't take a sent_id or a newdoc outside a node's MISC for damage"
 }
 
 test "a newdoc that has run into a word fails its sentence, and no other # does" with scenarios {
-  second = yo.replace("root _ _", "root _ Gloss=#~of|Tag=#newdoc")
+  first = sentence("a", "Hi").trim_suffix("\n\n")
+  second = sentence("b", "Yo").replace("_\n", "Gloss=# of|Tag=#newdoc\n")
   with_tool(
     () => expect_report(
-      "{hi.trim_suffix("\n")}#~newdoc~id~=~d\n{second}",
-      yo_tree,
+      "{first}# newdoc id = d\n{second}",
+      tree_of("b", "Yo"),
       ["3: {run_in}", "4: {missing_blank}"],
       "1 of 2 sentences passed, 2 mistakes",
     )
@@ -1261,7 +1258,7 @@ test "a newdoc that has run into a word fails its sentence, and no other # does"
 const crlf = "lines must end with LF, not CR LF (reported once per file)"
 
 test "a sent_id before two CRs is used, both by the check and by --fix" with scenarios {
-  (first, second) = (named("a", "Hi"), named("a", "Yo"))
+  (first, second) = (sentence("a", "Hi"), sentence("a", "Yo"))
   input: Text = each(
     first.replace("= a\n", "= a\r\r\n") + second,
     first.replace("\n", "\r\r\n") + second.replace("\n", "\r\n"),
@@ -1270,20 +1267,20 @@ test "a sent_id before two CRs is used, both by the check and by --fix" with sce
   with_tool(() => {
     expect run_command("", input: input) == CommandResult {
       exit_code: 1,
-      stdout: hi_tree,
+      stdout: tree_of("a", "Hi"),
       stderr: "<stdin>:1: {crlf}\n<stdin>:{repeat}\n1 of 2 sentences passed, 2 mistakes\n",
     }
 
     report: List<Text> = ["t: mended layout", "t:{repeat}", "1 of 2 sentences passed, 1 mistake"]
-    expect_fix(input, first + second, hi_tree, report, exit_code: 1)
+    expect_fix(input, first + second, tree_of("a", "Hi"), report, exit_code: 1)
   })
 }
 
 test "a sentence that's typed into a numbered file doesn't take the next one's name"
     with scenarios {
-  s2 = named("s2", "Yo").replace("_\t0", "Case=Nom|Number=Sing\t0")
-  unsorted = s2.replace("Case=Nom|Number=Sing", "Number=Sing|Case=Nom")
-  after = named("s1", "Hi") + named("s2-2", "Ah") + s2 + named("s3", "Oh")
+  s2 = sentence("s2", "Yo", "Case=Nom|Number=Sing")
+  unsorted = sentence("s2", "Yo", "Number=Sing|Case=Nom")
+  after = sentence("s1", "Hi") + sentence("s2-2", "Ah") + s2 + sentence("s3", "Oh")
   trees = tree_of("s1", "Hi") + tree_of("s2-2", "Ah") + tree_of("s2", "Yo") + tree_of("s3", "Oh")
   summary = "4 of 4 sentences passed, 0 mistakes"
   with_tool(() => {
@@ -1298,11 +1295,11 @@ test "a sentence that's typed into a numbered file doesn't take the next one's n
 }
 
 test "--fix skips the names of earlier and later sentences, even those that fail" with scenarios {
-  failing = named("s2-2", "Yo").replace("= Yo", "= Ya")
+  failing = sentence("s2-2", "Yo").replace("= Yo", "= Ya")
   with_tool(
     () => expect_fix(
-      named("s2", "Hi") + unnamed("Ah") + failing + unnamed("Oh"),
-      named("s2", "Hi") + named("s2-3", "Ah") + failing + named("s4", "Oh"),
+      sentence("s2", "Hi") + sentence(none, "Ah") + failing + sentence(none, "Oh"),
+      sentence("s2", "Hi") + sentence("s2-3", "Ah") + failing + sentence("s4", "Oh"),
       tree_of("s2", "Hi") + tree_of("s2-3", "Ah") + tree_of("s4", "Oh"),
       [
         "t:5: mended sent_id",
@@ -1320,7 +1317,7 @@ data SentId { number: NameNumber, attempt: Attempt, is_late: Bool }
 data CrowdPlan { sent_ids: List<SentId>, fault: Fault }
 
 fn CrowdPlan.text(self) -> Text {
-  var text = sentence_with(none, @fault).replace("\n\n", "\n")
+  var text = unended(with_remarks(sentence(none, "a", @fault.features)))
   for sent_id in @sent_ids.first_items(3) {
     comment = "# sent_id = {nth_name(sent_id.number, sent_id.attempt)}\n"
     text = if sent_id.is_late { text + comment } else { comment + text }

@@ -9,3 +9,15 @@ pub fn tabbed(text: Str) -> Text {
     .join("\n")
     .replace("~", " ")
 }
+
+// A sentence of one word, and the blank line after it. It has a sent_id unless `name` is none.
+pub fn sentence(name: Str?, word: Str, features: Str = "_") -> Text {
+  sent_id = if name is some(given) { "# sent_id = {given}\n" } else { "" }
+  "{sent_id}# text = {word}\n1\t{word}\t_\tINTJ\t_\t{features}\t0\troot\t_\t_\n\n"
+}
+
+// What's drawn for such a sentence.
+pub fn tree_of(name: Str, word: Str) -> Text { "# {name}: {word}\n1 {word} (INTJ, root)\n\n" }
+
+// Drops the blank line after a sentence.
+pub fn unended(text: Str) -> Text { text.trim_suffix("\n") }
