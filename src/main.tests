@@ -7,12 +7,9 @@ import ./joins
 import ./model
 import ./samples { sentence, tabbed, tree_of, unended }
 import ./slips { Slip, slipped }
-
-const good = sentence("a", "Go")
-const bad = "\n"
-
-fn with_tool(scene: fn()) {
-  scenarios.run(main, autostart: false, files: [("good", good), ("bad", bad)], scene)
+import ./end_to_end/tool {
+  bad, expect_fix, expect_report, good, missing_blank, mistakes_example, one_passed, valid_example,
+  with_tool,
 }
 
 test "a valid file exits with 0, whether it's named or piped" with scenarios {
@@ -73,9 +70,6 @@ test "two files may use the same sent_id" with scenarios {
   with_tool(() => { expect run_command("good good").exit_code == 0 })
 }
 
-const valid_example: [u8] = embed "../examples/valid.conllu"
-const mistakes_example: [u8] = embed "../examples/mistakes.conllu"
-
 test "valid sentences are drawn, with ranges noted and empty nodes left out" with scenarios {
   trees = """
     # es-1: Vengo del mar azul.
@@ -112,14 +106,6 @@ test "a sentence with a mistake isn't drawn" with scenarios {
     expect run_command("", input: mistakes_example)
       == CommandResult { exit_code: 1, stderr: "{report}\n" }
   })
-}
-
-const missing_blank = "a blank line is missing before this comment, which starts a new sentence"
-
-// Checks all that's printed for a file with mistakes.
-fn expect_report(file: Str, trees: Str, mistakes: [Str], summary: Str) {
-  stderr = mistakes.map(mistake => "<stdin>:{mistake}\n").join("") + "{summary}\n"
-  expect run_command("", input: file) == CommandResult { exit_code: 1, stdout: trees, stderr }
 }
 
 test "correct sentences pass with no blank line between them" with scenarios {
@@ -405,8 +391,6 @@ test "a file with one byte changed, or cut short, still gets a verdict" (
     )
   })
 }
-
-const one_passed = "1 of 1 sentence passed, 0 mistakes\n"
 
 test "--fix copies a correct file, whether it's named or piped" with scenarios {
   with_tool(() => {
@@ -696,14 +680,6 @@ test "--fix mends layout around a sentence that it can't mend" with scenarios {
 }
 
 const no_name = `the sentence has no "# sent_id =" comment`
-
-// Mends the file t in place, and checks what it then holds and all that's printed.
-fn expect_fix(before: Str, after: Str, trees: Str, report: [Str], exit_code: u8 = 0) {
-  write_file("t", before)
-  expect run_command("--fix t t")
-    == CommandResult { exit_code, stdout: trees, stderr: report.join("\n") + "\n" }
-  expect read_file("t") == after
-}
 
 test "a missing sent_id is a mistake until --fix numbers its sentence" with scenarios {
   trees = tree_of("s1", "Hi") + tree_of("s2", "Yo")
