@@ -1,5 +1,6 @@
 // Makes mechanical slips in a correct sentence, so that what --fix should give is known beforehand.
 // This calls none of the program's code.
+import ./model
 
 // What's done to one node's line.
 pub data Slip { number: u8, deps_choice: u8, reverses_features: Bool, flips_spacing: Bool }
@@ -39,7 +40,7 @@ fn wrong_ids(ids: [Text], slips: [Slip]) -> Map<Text, Text> {
 }
 
 // `lines` are two comments and then the nodes. The slips are used in turn, as often as needed.
-pub fn slipped(lines: [Text], slips: [Slip], moves_ids: Bool) -> Slipped {
+fn slipped(lines: [Text], slips: [Slip], moves_ids: Bool) -> Slipped {
   rows = lines[2..].map(line => line.split('\t').map(value => "{value}"))
   ids = rows.map(row => row[0])
   tokens = ids.filter(id => is_written(id, ids))
@@ -82,4 +83,12 @@ pub fn slipped(lines: [Text], slips: [Slip], moves_ids: Bool) -> Slipped {
   if has_features { result.mends.push("FEATS") }
   if has_spacing { result.mends.push("spacing") }
   result
+}
+
+// A generated sentence, and the slips to make in it.
+pub data SlipPlan { sentence: model.Plan, first: Slip, rest: List<Slip>, moves_ids: Bool }
+
+pub fn SlipPlan.slipped(self, name: Str) -> Slipped {
+  lines = model.sample(name, model.Plan { ..@sentence, damage: none }).lines
+  slipped(lines, [@first] + @rest, @moves_ids)
 }
