@@ -45,7 +45,14 @@ test "help and wrong options" with scenarios {
 }
 
 test "two files may use the same sent_id" with scenarios {
-  with_tool(() => { expect run_command("good good").exit_code == 0 })
+  with_tool(() => {
+    expect run_command("good good").exit_code == 0
+    expect run_command("good gone -", input: sentence("a", "Yo")) == CommandResult {
+      exit_code: 2,
+      stdout: tree_of("a", "Go") + tree_of("a", "Yo"),
+      stderr: "conllu: \"gone\": no such file or folder\n2 of 2 sentences passed, 0 mistakes, 1 unreadable file\n",
+    }
+  })
 }
 
 test "a reader that goes away ends the tool with 141" with scenarios {

@@ -1,7 +1,7 @@
 // A damaged line fails its sentence, and --fix refuses its file.
 import server/scenarios { CommandResult, read_file, run_command }
 import ../model
-import ../samples { sentence, tabbed, tree_of }
+import ../samples { sentence, tabbed, tree_of, unended }
 import ./safe_fix { expect_refused, expect_safe_fix, has_nul, not_utf8, run_in }
 import ./tool {
   expect_fix, expect_report, good, missing_blank, mistakes_example, valid_example, with_tool,
@@ -122,6 +122,19 @@ test "--fix doesn't take a sent_id or a newdoc outside a node's MISC for damage"
   with_tool(() => {
     expect run_command("--fix out -", input: input).exit_code == 1
     expect read_file("out") == input
+  })
+}
+
+test "a comment with a tab that has run into a word only fails it for its columns" with scenarios {
+  first = sentence("a", "Hi").replace("_\n", "_# newdoc\tid = d\n")
+  second = sentence("b", "Yo")
+  report = [
+    "t: mended layout",
+    "t:3: expected 10 columns separated by tabs, but found 11",
+    "1 of 2 sentences passed, 1 mistake",
+  ]
+  with_tool(() => {
+    expect_fix(unended(first) + second, first + second, tree_of("b", "Yo"), report, exit_code: 1)
   })
 }
 

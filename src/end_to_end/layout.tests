@@ -6,6 +6,7 @@ import ../model
 import ../samples { sentence, tabbed, tree_of, unended }
 import ./tool { expect_fix, expect_report, good, missing_blank, one_passed, with_tool }
 
+const joined_mark = "the line starts with a byte-order mark (were two files joined?)"
 const crlf = "lines must end with LF, not CR LF (reported once per file)"
 
 // Lists the mistakes in `stderr`, with each line number that they give passed through `renumber`.
@@ -171,15 +172,31 @@ test "a missing blank line adds one mistake, and changes nothing else" (pieces: 
 test "a byte-order mark where two files were joined fails neither sentence" with scenarios {
   (hi, yo) = (sentence("a", "Hi"), sentence("b", "Yo"))
   trees = tree_of("a", "Hi") + tree_of("b", "Yo")
-  marked = "the line starts with a byte-order mark (were two files joined?)"
   with_tool(() => {
-    expect_report("{hi}\u{feff}{yo}", trees, ["5: {marked}"], "2 of 2 sentences passed, 1 mistake")
+    expect_report(
+      "{hi}\u{feff}{yo}",
+      trees,
+      ["5: {joined_mark}"],
+      "2 of 2 sentences passed, 1 mistake",
+    )
     expect_report(
       "{unended(hi)}\u{feff}{yo}",
       trees,
-      ["4: {missing_blank}", "4: {marked}"],
+      ["4: {missing_blank}", "4: {joined_mark}"],
       "2 of 2 sentences passed, 2 mistakes",
     )
+  })
+}
+
+test "an empty file is valid, and leaves the next one's line numbers alone" with scenarios {
+  input = "{sentence("a", "Hi")}\u{feff}{sentence("b", "Yo")}"
+  with_tool(() => {
+    write_file("empty", "")
+    expect run_command("empty -", input: input) == CommandResult {
+      exit_code: 1,
+      stdout: tree_of("a", "Hi") + tree_of("b", "Yo"),
+      stderr: "<stdin>:5: {joined_mark}\n2 of 2 sentences passed, 1 mistake\n",
+    }
   })
 }
 

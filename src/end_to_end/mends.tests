@@ -3,7 +3,7 @@
 import server/scenarios { CommandResult, read_file, run_command, write_file }
 import ../samples { sentence, tabbed, tree_of, unended }
 import ../slips { SlipPlan }
-import ./tool { good, one_passed, with_tool }
+import ./tool { expect_fix, good, one_passed, with_tool }
 
 test "--fix copies a correct file, whether it's named or piped" with scenarios {
   with_tool(() => {
@@ -134,6 +134,37 @@ test "--fix leaves a sentence alone if a deleted word is still a head, or still 
   })
 }
 
+test "--fix mends spacing beside a form with a space, but not a no-break space or NFC"
+    with scenarios {
+  before = """
+    # sent_id = a
+    # text = Oui\u{a0}!
+    1 Oui _ INTJ _ _ 0 root _ SpacesAfter=\\u00A0
+    2 ! _ PUNCT _ _ 1 punct _ _
+
+    # sent_id = b
+    # text = cafe\u{301}
+    1 cafe\u{301} _ INTJ _ _ 0 root _ _
+
+    # sent_id = c
+    # text = 10 000%
+    1 10~000 _ NUM _ _ 2 nummod _ _
+    2 % _ SYM _ _ 0 root _ _
+    """
+  after = before.replace("nummod _ _", "nummod _ SpaceAfter=No")
+  tree = "# c: 10 000%\n2 % (SYM, root)\n└── 1 10 000 (NUM, nummod)\n\n"
+  report = [
+    "t:10: mended spacing",
+    `t:3: token "Oui" lacks SpaceAfter=No, but the text continues "<U+00A0>!" with no space`,
+    "t:7: the line isn't in Unicode's composed form (NFC)",
+    "t:8: the line isn't in Unicode's composed form (NFC)",
+    "1 of 3 sentences passed, 3 mistakes",
+  ]
+  with_tool(() => {
+    expect_fix(tabbed("{before}\n\n"), tabbed("{after}\n\n"), tree, report, exit_code: 1)
+  })
+}
+
 test "--fix doesn't mend a sentence whose sent_id was used, even by one that failed"
     with scenarios {
   hi = sentence("a", "Hi")
@@ -141,6 +172,7 @@ test "--fix doesn't mend a sentence whose sent_id was used, even by one that fai
   with_tool(() => {
     result = run_command("--fix out -", input: input)
     expect result.exit_code == 1 and not result.stderr.contains("mended")
+    expect result.stderr.contains("out:7: FEATS must list")
     expect read_file("out") == input
   })
 }

@@ -210,6 +210,28 @@ test "--fix skips the names of earlier and later sentences, even those that fail
   )
 }
 
+test "--fix skips a sentence's second sent_id, and mends those around the new name in order"
+    with scenarios {
+  doubled = "# sent_id = b\n" + sentence("s2", "Ah")
+  before = sentence("a", "Hi", "Number=Sing|Case=Nom")
+    + sentence(none, "Yo")
+    + doubled
+    + sentence("c", "Oh").replace("\n1\t", "\n7\t")
+  after = sentence("a", "Hi", "Case=Nom|Number=Sing")
+    + sentence("s2-2", "Yo")
+    + doubled
+    + sentence("c", "Oh")
+  trees = tree_of("a", "Hi") + tree_of("s2-2", "Yo") + tree_of("c", "Oh")
+  report = [
+    "t:1: mended FEATS",
+    "t:5: mended sent_id",
+    "t:14: mended IDs",
+    "t:10: the sentence already has a sent_id, on line 9",
+    "3 of 4 sentences passed, 1 mistake",
+  ]
+  with_tool(() => expect_fix(before, after, trees, report, exit_code: 1))
+}
+
 test "a sentence that's typed into a numbered file doesn't take the next one's name"
     with scenarios {
   s2 = sentence("s2", "Yo", "Case=Nom|Number=Sing")

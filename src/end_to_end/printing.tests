@@ -2,8 +2,8 @@
 import server/scenarios { CommandResult, run_command }
 import ../main
 import ../model
-import ../samples { tabbed }
-import ./tool { bad, mistakes_example, valid_example, with_tool }
+import ../samples { sentence, tabbed, tree_of }
+import ./tool { bad, expect_report, mistakes_example, one_passed, valid_example, with_tool }
 
 test "valid sentences are drawn, with ranges noted and empty nodes left out" with scenarios {
   trees = """
@@ -40,6 +40,44 @@ test "a sentence with a mistake isn't drawn" with scenarios {
   with_tool(() => {
     expect run_command("", input: mistakes_example)
       == CommandResult { exit_code: 1, stderr: "{report}\n" }
+  })
+}
+
+test "each kind of wrong tree is reported, and the correct one is still drawn" with scenarios {
+  wrong = """
+    # sent_id = range
+    # text = del mar
+    1-2 del _ _ _ _ _ _ _ _
+    1 de _ ADP _ _ 3 case _ _
+    2 el _ DET _ _ 1-2 det _ _
+    3 mar _ NOUN _ _ 0 root _ _
+
+    # sent_id = empty
+    # text = Bill tea
+    1 Bill _ PROPN _ _ 0 root _ _
+    1.1 likes _ VERB _ _ _ _ _ _
+    2 tea _ NOUN _ _ 1.1 obj _ _
+
+    # sent_id = cycle
+    # text = Go big dogs
+    1 Go _ VERB _ _ 0 root _ _
+    2 big _ ADJ _ _ 3 amod _ _
+    3 dogs _ NOUN _ _ 2 obj _ _
+
+    # sent_id = roots
+    # text = Hi Yo
+    1 Hi _ INTJ _ _ 0 root _ _
+    2 Yo _ INTJ _ _ 0 root _ _
+    """
+  input = tabbed("{wrong}\n\n") + sentence("ok", "Oh")
+  mistakes = [
+    "5: HEAD 1-2 is a range, and only a word can be a head",
+    "12: HEAD 1.1 is an empty node, and only a word can be a head",
+    "17: the heads form a cycle: 2 -> 3 -> 2",
+    "23: word 2 is a second root, after word 1",
+  ]
+  with_tool(() => {
+    expect_report(input, tree_of("ok", "Oh"), mistakes, "1 of 5 sentences passed, 4 mistakes")
   })
 }
 
@@ -82,6 +120,8 @@ test "control codes in a file don't reach the terminal" with scenarios {
       "# <U+0007>: <U+001B>c\n1 <U+009B> (X, root) [1-2 <U+001B>c]\n"
     )
     expect result.stderr.contains(`continues "<U+001B>[31m"`)
+    expect run_command("", input: sentence("a", "x\u{1b}[2J\u{202e}"))
+      == CommandResult { stdout: tree_of("a", "x<U+001B>[2J<U+202E>"), stderr: one_passed }
   })
 }
 
