@@ -1,7 +1,7 @@
 // What it means for a mend to leave the linguist's analysis alone. Only claims use this.
 import ./blocks { Line }
 import ./columns { column_of }
-import ./draft { comment_of }
+import ./draft { comment_of, comment_value }
 import ./node { Column }
 
 // True if a feature such as Case=Acc,Nom has this name, and this among its values.
@@ -30,7 +30,7 @@ pub spec fn other_items(misc: [u8]) -> [[u8]] {
   misc.parts('|').filter(item => is_other_item(item))
 }
 
-spec fn value_of(line: Line, column: Column) -> [u8] { column_of(line, column) else [] }
+spec fn column_value(line: Line, column: Column) -> [u8] { column_of(line, column) else [] }
 
 // A comment stays as it is, and so does a line that doesn't have ten columns.
 pub spec fn says_the_same(before: Line, after: Line) -> Bool {
@@ -41,8 +41,8 @@ pub spec fn says_the_same(before: Line, after: Line) -> Bool {
     and column_of(after, :upos) == column_of(before, :upos)
     and column_of(after, :xpos) == column_of(before, :xpos)
     and column_of(after, :deprel) == column_of(before, :deprel)
-    and are_same_features(value_of(before, :feats), value_of(after, :feats))
-    and other_items(value_of(after, :misc)) == other_items(value_of(before, :misc))
+    and are_same_features(column_value(before, :feats), column_value(after, :feats))
+    and other_items(column_value(after, :misc)) == other_items(column_value(before, :misc))
     and (column_of(before, :head) != "0".bytes or column_of(after, :head) == "0".bytes)
 }
 
@@ -63,7 +63,7 @@ pub spec fn keeps_analysis(before: [Line], after: [Line]) -> Bool {
 
 // A sentence that had no sent_id gets this one, directly before its text. No other line changes.
 pub spec fn gains_name(before: [Line], name: Str, after: [Line]) -> Bool {
-  draft.value_of("sent_id", before) is none
+  comment_value("sent_id", before) is none
     and after.size == before.size + 1
     and any at in 0..before.size {
       comment_of(before[at])?.key == "text"

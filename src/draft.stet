@@ -53,7 +53,7 @@ pub spec fn has_one(key: Str, comments: [Comment]) -> Bool {
 }
 
 // The value of the first comment with this key.
-pub spec fn value_of(key: Str, lines: [Line]) -> Text? {
+pub spec fn comment_value(key: Str, lines: [Line]) -> Text? {
   comments_of(lines).first_where(comment => comment.key == key)?.value
 }
 
@@ -100,7 +100,7 @@ pub fn read_comment(line: Line) -> Comment? {
 
 // Returns the index of the first comment with this key, without reading the nodes.
 pub fn find_comment(lines: [Line], key: Str) -> Int? {
-  claim (result is none) == (value_of(key, lines) is none)
+  claim (result is none) == (comment_value(key, lines) is none)
   claim if result is some(at) { 0 <= at < lines.size and comment_of(lines[at])?.key == key }
 
   lines.find_where(line => read_comment(line)?.key == key)

@@ -44,11 +44,11 @@ pub fn rows_of(pieces: [Piece]) -> List<Row> {
 fn Row.is_comment(self) -> Bool { @kind.text.starts_with("#") }
 fn Row.is_blank(self) -> Bool { @kind == :blank and @ending != :not_utf8 }
 
-// `mended` is `joined` with a blank line put before each line in `missing`. For each of its lines,
-// `joined_lines` has that line's number in `joined`.
+// `separated` is `joined` with a blank line put before each line in `missing`. For each of its
+// lines, `joined_lines` has that line's number in `joined`.
 pub data Files {
   joined: List<u8> = [],
-  mended: List<u8> = [],
+  separated: List<u8> = [],
   missing: List<Int> = [],
   joined_lines: List<Int> = [],
 }
@@ -62,13 +62,13 @@ pub fn files_of(rows: [Row]) -> Files {
         and rows[at..].first_where(later => not later.is_comment())?.kind.has_first_id == true {
       start = at
       files.missing.push(at + 1)
-      files.mended.push('\n')
+      files.separated.push('\n')
       files.joined_lines.push(0)
     }
 
     line = concat([row.kind.text.replace("@", "s{at}"), row.ending.bytes])
     files.joined.extend(line)
-    files.mended.extend(line)
+    files.separated.extend(line)
     files.joined_lines.push(at + 1)
   }
 

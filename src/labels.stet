@@ -31,16 +31,16 @@ pub spec fn means_root(relation: [u8]) -> Bool {
 }
 
 // [A-Z0-9][A-Za-z0-9]*
-spec fn is_value(text: [u8]) -> Bool {
+spec fn spells_feature_value(text: [u8]) -> Bool {
   text.size > 0
     and text[0] is not 'a'..='z'
     and every byte in text { byte is 'A'..='Z' | 'a'..='z' | '0'..='9' }
 }
 
 // [A-Z][A-Za-z0-9]*, and perhaps [a-z0-9]+ in brackets
-spec fn is_name(text: [u8]) -> Bool {
+spec fn spells_feature_name(text: [u8]) -> Bool {
   end = text.find_or_end('[')
-  is_value(text[..end])
+  spells_feature_value(text[..end])
     and text[0] is 'A'..='Z'
     and (end == text.size
       or (end + 2 < text.size
@@ -57,8 +57,8 @@ spec fn name_of(feature: [u8]) -> [u8] { feature.cut('=').0 }
 spec fn is_feature(text: [u8]) -> Bool {
   (name, some(listed)) = text.cut('=') else return false
   values = listed.parts(',')
-  is_name(name)
-    and (every value in values { is_value(value) })
+  spells_feature_name(name)
+    and (every value in values { spells_feature_value(value) })
     and every at in 1..values.size { precedes(values[at - 1], values[at]) }
 }
 
@@ -98,7 +98,7 @@ pub fn is_root_relation(relation: Str) -> Bool {
 
 // A name such as Number, or Number[psor] with a layer.
 fn is_feature_name(text: Str) -> Bool {
-  claim result == is_name(text.bytes)
+  claim result == spells_feature_name(text.bytes)
 
   (name, bracketed) = text.cut('[')
   if bracketed is some(rest) {
@@ -112,7 +112,7 @@ fn is_feature_name(text: Str) -> Bool {
 }
 
 fn is_feature_value(text: Str) -> Bool {
-  claim result == is_value(text.bytes)
+  claim result == spells_feature_value(text.bytes)
 
   text.get(0) is some('A'..='Z' | '0'..='9') and is_alphanumeric(text)
 }

@@ -24,7 +24,7 @@ claim never uses Log except [io.print_error, cli.read, cli.report]
 
 // A file is only ever written by an atomic save, once the whole input has been read.
 claim never uses files except [files.read, io.save_with]
-claim before io.save_with(_, _, _) { for_each_block returned _ }
+claim before io.save_with(_, _, _) { read_blocks returned _ }
 
 // Nothing is saved if any line that was read for mending is damaged.
 claim before io.save_with(_, _, _) {
@@ -81,7 +81,7 @@ fn Tally.exit_code(self) -> u8 {
 
 fn tell(message: Str) { io.print_error(printable(message)) }
 
-fn for_each_block<E>(path: Path?, handle: fn(Block) fails E) {
+fn read_blocks<E>(path: Path?, handle: fn(Block) fails E) {
   var input = io.reader_or_stdin(path), splitter = Splitter()
 
   // `each_line` would hide a CR or a byte-order mark, which are mistakes in this format.
@@ -102,7 +102,7 @@ fn show(report: Report, name: Str, is_quiet: Bool, edit tally: Tally) {
 
 fn check_file(path: Path?, name: Str, is_quiet: Bool, edit tally: Tally) {
   var validator = Validator()
-  for_each_block(path, block => show(validator.judge(block), name, is_quiet, edit tally)) catch e {
+  read_blocks(path, block => show(validator.judge(block), name, is_quiet, edit tally)) catch e {
     tell("conllu: {e}")
     tally.unreadable_files += 1
   }
@@ -110,7 +110,7 @@ fn check_file(path: Path?, name: Str, is_quiet: Bool, edit tally: Tally) {
 
 fn fix_file(input: Path?, out: cli.File, is_quiet: Bool, edit tally: Tally) {
   var mended = MendedFile()
-  for_each_block(input, block => mended.add(block))
+  read_blocks(input, block => mended.add(block))
   mended.finish()
   save(out.path(), mended.bytes)
 

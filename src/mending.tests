@@ -161,7 +161,7 @@ test "nothing is renumbered if an ID is repeated or malformed, or a reference na
   expect_no_mends("a b", nodes)
 }
 
-test "all three mends are made together, or none is" {
+test "IDs, FEATS and spacing are mended together, or not at all" {
   before = "2 a _ X _ B=X|A=X 0 root _ _\n3 b _ X _ _ 2 dep _ _"
   after = "1 a _ X _ A=X|B=X 0 root _ SpaceAfter=No\n2 b _ X _ _ 1 dep _ _"
   expect_mends("ab", before, after, [:ids, :features, :spacing])

@@ -1,10 +1,10 @@
 // Mends a missing sent_id.
 import ./analysis { gains_name }
 import ./blocks { Line }
-import ./draft { comment_of, find_comment, read_comment, value_of }
+import ./draft { comment_of, find_comment, read_comment, comment_value }
 
 pub fn has_name(lines: [Line]) -> Bool {
-  claim result == (value_of("sent_id", lines) is not none)
+  claim result == (comment_value("sent_id", lines) is not none)
 
   find_comment(lines, "sent_id") is not none
 }

@@ -3,7 +3,7 @@ import ./blocks { Block, Line, numbers_of }
 import ./damage { is_damaged }
 import ./draft {
   Comment, are_correct_lines, comments_of, has_one, is_correct_line, is_readable, nodes_of,
-  read_draft, value_of,
+  read_draft, comment_value,
 }
 import ./mistake { Mistake, is_blamed, quoted }
 import ./sentence { Sentence, check_sentence, is_sentence }
@@ -12,18 +12,18 @@ pub type Verdict = passed(name: Text, sentence: Sentence) | failed | no_sentence
 
 pub data Report { verdict: Verdict, mistakes: List<Mistake> }
 
-pub spec fn is_name(text: Str) -> Bool {
+pub spec fn is_valid_sent_id(text: Str) -> Bool {
   text.size > 0 and every char in text.chars { not char.is_space() }
 }
 
 // Every rule that a sentence has to keep, except that its sent_id is new. Only its own lines count.
 pub spec fn is_correct(lines: [Line]) -> Bool {
-  name = value_of("sent_id", lines) else return false
-  text = value_of("text", lines) else return false
+  name = comment_value("sent_id", lines) else return false
+  text = comment_value("text", lines) else return false
   are_correct_lines(lines)
     and has_one("sent_id", comments_of(lines))
     and has_one("text", comments_of(lines))
-    and is_name(name)
+    and is_valid_sent_id(name)
     and is_sentence(nodes_of(lines), text.bytes)
 }
 
@@ -39,7 +39,7 @@ pub fn Validator.new() -> Validator {
 
 // Records a sent_id, or says why it can't be used.
 fn Validator.register(edit self, name: Comment) -> Text? {
-  claim (result is none) == (is_name(name.value) and not (old @name_lines).has(name.value))
+  claim (result is none) == (is_valid_sent_id(name.value) and not (old @name_lines).has(name.value))
   claim every other: Text {
     @name_lines.get(other)
       == if result is none and other == name.value {
@@ -68,20 +68,20 @@ pub fn Validator.judge(edit self, block: Block) -> Report {
   // A sentence passes just if it's correct, and no earlier one has used its sent_id.
   claim (result.verdict is :passed(_, _))
     == (is_correct(block.lines)
-      and value_of("sent_id", block.lines) is some(name)
+      and comment_value("sent_id", block.lines) is some(name)
       and not (old @name_lines).has(name))
   claim every name: Text {
     @name_lines.has(name)
       == ((old @name_lines).has(name)
-        or (value_of("sent_id", block.lines) == name and is_name(name)))
+        or (comment_value("sent_id", block.lines) == name and is_valid_sent_id(name)))
   }
 
   // The sentence that passed is the block's: all of its nodes, with its own sent_id and text.
   claim if result.verdict is :passed(name, sentence) {
     (every line in block.lines { is_readable(line) })
       and sentence.nodes == nodes_of(block.lines)
-      and value_of("text", block.lines) == sentence.text
-      and value_of("sent_id", block.lines) == name
+      and comment_value("text", block.lines) == sentence.text
+      and comment_value("sent_id", block.lines) == name
   }
 
   // No sentence is dropped in silence.
@@ -153,7 +153,7 @@ pub fn Validator.judge(edit self, block: Block) -> Report {
 }
 
 pub spec fn Validator.accepts(self, lines: [Line]) -> Bool {
-  is_correct(lines) and value_of("sent_id", lines) is some(name) and not @name_lines.has(name)
+  is_correct(lines) and comment_value("sent_id", lines) is some(name) and not @name_lines.has(name)
 }
 
 // Whether `judge` would pass these lines next. Asking doesn't use up their sent_id.

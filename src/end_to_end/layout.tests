@@ -156,14 +156,14 @@ test "a missing blank line adds one mistake, and changes nothing else" (pieces: 
   files = joins.files_of(joins.rows_of(pieces))
   with_tool(() => {
     joined = run_command("", input: files.joined)
-    mended = run_command("", input: files.mended)
-    expect joined.stdout == mended.stdout
+    separated = run_command("", input: files.separated)
+    expect joined.stdout == separated.stdout
 
     mistakes = mistakes_in(joined.stderr, line => line)
     expect mistakes.map(mistake => mistake.0).is_sorted()
     expect missing_blanks_in(joined.stderr) == files.missing
     expect mistakes.filter(mistake => mistake.1 != missing_blank)
-      == mistakes_in(mended.stderr, line => files.joined_lines[line - 1])
+      == mistakes_in(separated.stderr, line => files.joined_lines[line - 1])
   })
 }
 

@@ -128,7 +128,7 @@ test "--fix is safe on lines in any order, and puts blank lines where the rule s
     // That was refused. With a letter in place of each wrong byte, the same lines are mended.
     expect_safe_fix(marked.replace([0xff], "x"))
     expect not run_command("out").stderr.contains(missing_blank)
-    expect run_command("--fix other -", input: files.mended.replace([0xff], "x")).exit_code < 2
+    expect run_command("--fix other -", input: files.separated.replace([0xff], "x")).exit_code < 2
     expect read_file_bytes("other") == read_file_bytes("out")
   })
 }
