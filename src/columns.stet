@@ -1,27 +1,24 @@
-// Reads and replaces one column of a line, and leaves the line's other bytes alone.
+// The ten columns of a line, and how to read or replace one while its other bytes are left alone.
 import ./blocks { Line }
-import ./node { Column }
+import ./proofs/joining { join_splits }
+
+pub table Column | title: Str | allows_spaces: Bool {
+  id             | "ID"       | false
+  form           | "FORM"     | true
+  lemma          | "LEMMA"    | true
+  upos           | "UPOS"     | false
+  xpos           | "XPOS"     | false
+  feats          | "FEATS"    | false
+  head           | "HEAD"     | false
+  deprel         | "DEPREL"   | false
+  deps           | "DEPS"     | false
+  misc           | "MISC"     | true
+}
 
 // This is none for a comment, and for a line that doesn't have ten columns.
 pub spec fn column_of(line: Line, column: Column) -> [u8]? {
   values = line.bytes.parts('\t')
   if line.bytes.starts_with("#") or values.size != 10 { none } else { values[Int(column)] }
-}
-
-// Joining pieces adds no byte but the separator.
-pub proof fn join_lacks(pieces: [[u8]], separator: [u8], byte: u8) {
-  require not separator.has(byte), every piece in pieces { not piece.has(byte) }
-  claim not pieces.join(separator).has(byte)
-
-  if pieces.size > 0 { join_lacks(pieces[..pieces.size - 1], separator, byte) }
-}
-
-pub proof fn join_splits(pieces: [[u8]], separator: u8) {
-  require pieces.size > 0, every piece in pieces { not piece.has(separator) }
-  claim pieces.join([separator]).parts(separator) == pieces
-
-  before = pieces[..pieces.size - 1]
-  if before.size > 0 { join_splits(before, separator) }
 }
 
 pub fn get_column(line: Line, column: Column) -> [u8]? {

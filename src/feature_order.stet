@@ -1,7 +1,8 @@
 // Mends the order of FEATS.
 import ./analysis { are_same_features, gives, has_same_links, keeps_analysis, says_the_same }
 import ./blocks { Line }
-import ./columns { get_column, join_lacks, join_splits, with_column }
+import ./columns { get_column, with_column }
+import ./proofs/joining { join_lacks, join_splits }
 
 spec fn gives_the_same(before: [u8], after: [u8]) -> Bool {
   every name: List<u8> {

@@ -1,4 +1,5 @@
 // Reads one line of ten columns: a word, a range or an empty node.
+import ./columns { Column }
 import ./damage { Damage, has_run_in_comment, holds_comment }
 import ./id { Id, parse_id, parse_number }
 import ./labels {
@@ -21,19 +22,6 @@ pub spec fn lines_of(nodes: [Node]) -> [Int] { nodes.map(node => node.line) }
 
 // Only a word needs a HEAD.
 pub spec fn lacks_head(node: Node) -> Bool { node.id is :word(_) and node.head is none }
-
-pub table Column | title: Str | allows_spaces: Bool {
-  id             | "ID"       | false
-  form           | "FORM"     | true
-  lemma          | "LEMMA"    | true
-  upos           | "UPOS"     | false
-  xpos           | "XPOS"     | false
-  feats          | "FEATS"    | false
-  head           | "HEAD"     | false
-  deprel         | "DEPREL"   | false
-  deps           | "DEPS"     | false
-  misc           | "MISC"     | true
-}
 
 spec fn value_in(text: Str, column: Column) -> Str {
   text.bytes.parts('\t').get(Int(column))?.utf8() else ""

@@ -1,12 +1,13 @@
 // Mends IDs that are out of place, and has each reference follow the node that it named.
 import ./analysis { keeps_analysis, says_the_same }
 import ./blocks { Line }
-import ./columns { column_of, get_column, join_lacks, with_column }
+import ./columns { Column, column_of, get_column, with_column }
 import ./draft { read_draft }
 import ./id { Id, parse_id }
 import ./mistake { Mistake }
-import ./node { Column, Node }
+import ./node { Node }
 import ./numbering { numbering_mistake }
+import ./proofs/joining { join_lacks }
 
 // The new ID of each node, by its old one.
 type NewIds = Map<Id, Id>

@@ -1,7 +1,7 @@
 // Mends SpaceAfter, so that it says what the text does.
 import ./analysis { has_same_links, is_other_item, keeps_analysis, other_items, says_the_same }
 import ./blocks { Line }
-import ./columns { get_column, join_lacks, join_splits, with_column }
+import ./columns { get_column, with_column }
 import ./draft { read_draft }
 import ./mistake { Mistake }
 import ./node { Node }
