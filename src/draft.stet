@@ -1,9 +1,8 @@
 // Reads a sentence's lines one by one, before any rule about the whole sentence is checked.
-import unicode
 import ./blocks { Line, numbers_of }
-import ./damage { as_text, is_text }
+import ./encoding { as_text, encoding_problem, is_text, is_well_encoded }
 import ./mistake { Mistake, adds_only_at, is_blamed }
-import ./node { Node, is_correct_node, lacks_head, lines_of, node_on, parse_node }
+import ./node { Node, is_correct_node, lacks_head, lines_of, node_of, nodes_of, parse_node }
 
 // A comment of the form `# key = value`.
 pub data Comment { line: Int, key: Text, value: Text }
@@ -39,14 +38,7 @@ pub spec fn comment_of(line: Line) -> Comment? {
   }
 }
 
-pub spec fn node_of(line: Line) -> Node? {
-  if line.bytes.starts_with("#") or not is_text(line.bytes) { return none }
-
-  node_on(line.number, try line.bytes.utf8())
-}
-
 pub spec fn comments_of(lines: [Line]) -> [Comment] { lines.filter_map(line => comment_of(line)) }
-pub spec fn nodes_of(lines: [Line]) -> [Node] { lines.filter_map(line => node_of(line)) }
 
 pub spec fn has_one(key: Str, comments: [Comment]) -> Bool {
   comments.count(comment => comment.key == key) == 1
@@ -59,10 +51,6 @@ pub spec fn comment_value(key: Str, lines: [Line]) -> Text? {
 
 pub spec fn is_readable(line: Line) -> Bool {
   is_text(line.bytes) and (line.bytes.starts_with("#") or node_of(line) is not none)
-}
-
-spec fn is_well_encoded(text: Str) -> Bool {
-  not text.bytes.has('\r') and unicode.nfc_spec(text.bytes) == text.bytes
 }
 
 // All the rules that are about one line, given the lines of its sentence that are `before` it.
@@ -106,17 +94,6 @@ pub fn find_comment(lines: [Line], key: Str) -> Int? {
   lines.find_where(line => read_comment(line)?.key == key)
 }
 
-fn encoding_problem(text: Str) -> Str? {
-  claim (result is none) == is_well_encoded(text)
-
-  if text.has('\r') { return "the line has a carriage return inside it" }
-  if not text.is_ascii() and unicode.nfc(text) != text {
-    return "the line isn't in Unicode's composed form (NFC)"
-  }
-
-  none
-}
-
 pub fn read_draft(lines: [Line], edit mistakes: List<Mistake>) -> Draft {
   require not lines.is_empty()
 
@@ -156,8 +133,8 @@ pub fn read_draft(lines: [Line], edit mistakes: List<Mistake>) -> Draft {
       }
     }
 
-    text = as_text(bytes) catch damage {
-      mistakes.push(Mistake { line, message: damage.message })
+    text = as_text(bytes) catch reason {
+      mistakes.push(Mistake { line, message: reason.message })
       draft.is_complete = false
       continue
     }

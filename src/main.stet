@@ -130,7 +130,7 @@ const stdin_name = "<stdin>"
 fn name_of(file: cli.FileOrDash) -> Text { file.file()?.text() else stdin_name }
 
 fn refusal_of(file: cli.FileOrDash, line: DamagedLine) -> Text {
-  "{name_of(file)}:{line.number}: {line.damage.message}, so --fix refuses this input and writes nothing"
+  "{name_of(file)}:{line.number}: {line.message}, so --fix refuses this input and writes nothing"
 }
 
 fn main() -> u8 {

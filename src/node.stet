@@ -1,6 +1,7 @@
 // Reads one line of ten columns: a word, a range or an empty node.
+import ./blocks { Line }
 import ./columns { Column }
-import ./damage { Damage, has_run_in_comment, holds_comment }
+import ./encoding { is_text }
 import ./id { Id, parse_id, parse_number }
 import ./labels {
   features_problem, is_feature_list, is_relation, is_root_relation, is_tag, means_root,
@@ -42,6 +43,14 @@ pub spec fn node_on(line: Int, text: Str) -> Node? {
   }
 }
 
+pub spec fn node_of(line: Line) -> Node? {
+  if line.bytes.starts_with("#") or not is_text(line.bytes) { return none }
+
+  node_on(line.number, try line.bytes.utf8())
+}
+
+pub spec fn nodes_of(lines: [Line]) -> [Node] { lines.filter_map(line => node_of(line)) }
+
 // No column is empty, and only three can have whitespace inside them.
 spec fn is_well_spaced(column: Column, value: Str) -> Bool {
   chars = value.chars.remaining()
@@ -67,6 +76,19 @@ spec fn is_allowed(id: Id, column: Column, value: Str) -> Bool {
     else => value == "_"
   }
 }
+
+// Joining files leaves this if one had no final line end, and the next began with such a comment.
+pub spec fn holds_comment(misc: [u8]) -> Bool {
+  misc.contains("# sent_id") or misc.contains("# newdoc")
+}
+
+pub fn has_run_in_comment(misc: [u8]) -> Bool {
+  claim result == holds_comment(misc)
+
+  misc.contains("# sent_id") or misc.contains("# newdoc")
+}
+
+pub const run_in_message = "a comment has run into this line's MISC (were two files joined?)"
 
 spec fn is_correct_value(id: Id, column: Column, value: Str) -> Bool {
   is_well_spaced(column, value) and is_allowed(id, column, value)
@@ -185,9 +207,7 @@ pub fn parse_node(line: Int, text: Str, edit mistakes: List<Mistake>) -> Node? {
     }
   }
 
-  if has_run_in_comment(misc) {
-    mistakes.push(Mistake { line, message: Damage.run_in.message })
-  }
+  if has_run_in_comment(misc) { mistakes.push(Mistake { line, message: run_in_message }) }
 
   has_space_after = not misc.split('|').has("SpaceAfter=No")
   node = Node { line, id, form, upos, head: parse_number(head), relation, has_space_after }

@@ -2,10 +2,11 @@
 import ./blocks { Block, Line, numbers_of }
 import ./damage { is_damaged }
 import ./draft {
-  Comment, are_correct_lines, comments_of, has_one, is_correct_line, is_readable, nodes_of,
-  read_draft, comment_value,
+  Comment, are_correct_lines, comments_of, has_one, is_correct_line, is_readable, read_draft,
+  comment_value,
 }
 import ./mistake { Mistake, is_blamed, quoted }
+import ./node { nodes_of }
 import ./sentence { Sentence, check_sentence, is_sentence }
 
 pub type Verdict = passed(name: Text, sentence: Sentence) | failed | no_sentence
