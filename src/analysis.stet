@@ -1,7 +1,7 @@
 // What it means for a mend to leave the linguist's analysis alone. Only claims use this.
 import ./blocks { Line }
 import ./columns { Column, column_of }
-import ./draft { comment_of, comment_value }
+import ./comment { comment_of, comment_value }
 
 // True if a feature such as Case=Acc,Nom has this name, and this among its values.
 pub spec fn gives(feature: [u8], name: [u8], value: [u8]) -> Bool {

@@ -1,11 +1,9 @@
 // Reads a sentence's lines one by one, before any rule about the whole sentence is checked.
 import ./blocks { Line, numbers_of }
+import ./comment { Comment, comments_of, has_one, parse_comment }
 import ./encoding { as_text, encoding_problem, is_text, is_well_encoded }
 import ./mistake { Mistake, adds_only_at, is_blamed }
 import ./node { Node, is_correct_node, lacks_head, lines_of, node_of, nodes_of, parse_node }
-
-// A comment of the form `# key = value`.
-pub data Comment { line: Int, key: Text, value: Text }
 
 pub data Draft {
   first_line: Int,
@@ -21,32 +19,6 @@ pub spec fn Draft.lines(self) -> [Int] {
 
 pub spec fn has_gaps(draft: Draft) -> Bool {
   not draft.is_complete or any node in draft.nodes { lacks_head(node) }
-}
-
-// The key is between the # and the first =. The value starts after that and at most one space.
-spec fn comment_on(line: Int, body: [u8]) -> Comment? {
-  equals = try body.find('=')
-  start = if body.get(equals + 1) == ' ' { equals + 2 } else { equals + 1 }
-  Comment { line, key: try body[..equals].trim().utf8(), value: try body[start..].utf8() }
-}
-
-pub spec fn comment_of(line: Line) -> Comment? {
-  if line.bytes.starts_with("#") and is_text(line.bytes) {
-    comment_on(line.number, line.bytes[1..])
-  } else {
-    none
-  }
-}
-
-pub spec fn comments_of(lines: [Line]) -> [Comment] { lines.filter_map(line => comment_of(line)) }
-
-pub spec fn has_one(key: Str, comments: [Comment]) -> Bool {
-  comments.count(comment => comment.key == key) == 1
-}
-
-// The value of the first comment with this key.
-pub spec fn comment_value(key: Str, lines: [Line]) -> Text? {
-  comments_of(lines).first_where(comment => comment.key == key)?.value
 }
 
 pub spec fn is_readable(line: Line) -> Bool {
@@ -67,31 +39,6 @@ pub spec fn is_correct_line(line: Line, before: [Line]) -> Bool {
 
 pub spec fn are_correct_lines(lines: [Line]) -> Bool {
   every at, line in lines { is_correct_line(line, lines[..at]) }
-}
-
-// Just one space is dropped after the =, so that the value is exactly what was written.
-fn parse_comment(line: Int, body: Str) -> Comment? {
-  claim result == comment_on(line, body.bytes)
-
-  (key, value) = body.cut('=')
-  Comment { line, key: key.trim(), value: (try value).trim_prefix(" ") }
-}
-
-pub fn read_comment(line: Line) -> Comment? {
-  claim result == comment_of(line)
-
-  if not line.is_comment() { return none }
-
-  text = as_text(line.bytes) catch _ { return none }
-  parse_comment(line.number, text.trim_prefix("#"))
-}
-
-// Returns the index of the first comment with this key, without reading the nodes.
-pub fn find_comment(lines: [Line], key: Str) -> Int? {
-  claim (result is none) == (comment_value(key, lines) is none)
-  claim if result is some(at) { 0 <= at < lines.size and comment_of(lines[at])?.key == key }
-
-  lines.find_where(line => read_comment(line)?.key == key)
 }
 
 pub fn read_draft(lines: [Line], edit mistakes: List<Mistake>) -> Draft {

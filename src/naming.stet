@@ -1,12 +1,12 @@
 // Mends a missing sent_id.
 import ./analysis { gains_name }
 import ./blocks { Line }
-import ./draft { comment_of, find_comment, read_comment, comment_value }
+import ./comment { comment_of, comment_value, read_comment }
 
 pub fn has_name(lines: [Line]) -> Bool {
   claim result == (comment_value("sent_id", lines) is not none)
 
-  find_comment(lines, "sent_id") is not none
+  lines.any(line => read_comment(line)?.key == "sent_id")
 }
 
 // This is none if there's a sent_id comment already, whatever it holds, or if there's no text.
@@ -15,7 +15,7 @@ pub fn with_name(lines: [Line], name: Str) -> List<Line>? {
 
   if has_name(lines) { return none }
 
-  at = try find_comment(lines, "text")
+  at = try lines.find_where(line => read_comment(line)?.key == "text")
   var named = copy lines
 
   // It has no line in the input, so it shares the text's number until the copy is split again.

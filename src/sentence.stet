@@ -1,5 +1,6 @@
 // Decides whether a sentence passes.
-import ./draft { Draft, has_gaps, has_one }
+import ./comment { has_one }
+import ./draft { Draft, has_gaps }
 import ./heads { are_heads_of, check_heads, words_of }
 import ./mistake { Mistake, adds_only_at }
 import ./node { Node }

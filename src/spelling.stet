@@ -1,6 +1,6 @@
 // Whether a sentence's tokens reproduce its text.
 import unicode
-import ./draft { Comment }
+import ./comment { Comment }
 import ./mistake { Mistake, quoted }
 import ./node { Node, lines_of }
 import ./numbering { is_well_numbered, word_count }

@@ -1,10 +1,8 @@
 // Judges the blocks of a file.
 import ./blocks { Block, Line, numbers_of }
+import ./comment { Comment, comment_value, comments_of, has_one }
 import ./damage { is_damaged }
-import ./draft {
-  Comment, are_correct_lines, comments_of, has_one, is_correct_line, is_readable, read_draft,
-  comment_value,
-}
+import ./draft { are_correct_lines, is_correct_line, is_readable, read_draft }
 import ./mistake { Mistake, is_blamed, quoted }
 import ./node { nodes_of }
 import ./sentence { Sentence, check_sentence, is_sentence }
