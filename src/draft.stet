@@ -104,6 +104,14 @@ pub fn read_draft(lines: [Line], edit mistakes: List<Mistake>) -> Draft {
   draft
 }
 
+// Reads the lines without reporting their mistakes. This is none if there are no lines.
+pub fn draft_of(lines: [Line]) -> Draft? {
+  if lines.is_empty() { return none }
+
+  var ignored = List<Mistake>()
+  read_draft(lines, edit ignored)
+}
+
 // Returns the first comment with this key, and reports it unless there's exactly one.
 pub fn Draft.required_comment(self, key: Str, edit mistakes: List<Mistake>) -> Comment? {
   claim result == @comments.first_where(comment => comment.key == key)

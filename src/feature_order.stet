@@ -54,8 +54,10 @@ fn sorted_line(line: Line) -> Line {
   with_column(line, :feats, sorted_features(features))
 }
 
-pub fn with_sorted_features(lines: [Line]) -> List<Line> {
-  claim keeps_analysis(lines, result)
+// This is none if the features are in order.
+pub fn mend_features(lines: [Line]) -> List<Line>? {
+  claim if result is some(after) { keeps_analysis(lines, after) }
 
-  lines.map(line => sorted_line(line))
+  sorted = lines.map(line => sorted_line(line))
+  if sorted == lines { none } else { sorted }
 }

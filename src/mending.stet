@@ -1,13 +1,14 @@
 // Decides which mends a sentence takes.
 import ./analysis { gains_name, is_safely_mended, keeps_analysis }
 import ./blocks { Line }
-import ./feature_order { with_sorted_features }
-import ./naming { with_name }
-import ./renumbering { renumbered }
-import ./spacing { respaced }
+import ./feature_order { mend_features }
+import ./naming { mend_sent_id }
+import ./renumbering { mend_ids }
+import ./spacing { mend_spacing }
 import ./validator { Validator }
 
-// They're tried in this order.
+// They're tried in this order. Each has a function, such as `mend_ids`, that returns the mended
+// lines, or none if it finds nothing that it can mend.
 pub table Mend | title: Str {
   sent_id      | "sent_id"
   ids          | "IDs"
@@ -28,13 +29,13 @@ fn Mended.apply(edit self, mend: Mend, new_name: Str) {
   claim if @mends.is_empty() { self == old self }
 
   proposed: List<Line>? = match mend {
-    :sent_id => with_name(@lines, new_name)
-    :ids => renumbered(@lines)
-    :features => with_sorted_features(@lines)
-    :spacing => respaced(@lines)
+    :sent_id => mend_sent_id(@lines, new_name)
+    :ids => mend_ids(@lines)
+    :features => mend_features(@lines)
+    :spacing => mend_spacing(@lines)
   }
 
-  if proposed is some(lines) and lines != @lines {
+  if proposed is some(lines) {
     @lines = lines
     @mends.push(mend)
   }

@@ -10,7 +10,7 @@ pub fn has_name(lines: [Line]) -> Bool {
 }
 
 // This is none if there's a sent_id comment already, whatever it holds, or if there's no text.
-pub fn with_name(lines: [Line], name: Str) -> List<Line>? {
+pub fn mend_sent_id(lines: [Line], name: Str) -> List<Line>? {
   claim if result is some(after) { gains_name(lines, name, after) }
 
   if has_name(lines) { return none }

@@ -2,9 +2,8 @@
 import ./analysis { keeps_analysis, says_the_same }
 import ./blocks { Line }
 import ./columns { Column, column_of, get_column, with_column }
-import ./draft { read_draft }
+import ./draft { draft_of }
 import ./id { Id, parse_id }
-import ./mistake { Mistake }
 import ./node { Node }
 import ./numbering { numbering_mistake }
 import ./proofs/joining { join_lacks }
@@ -103,13 +102,10 @@ fn renumbered_line(line: Line, new_ids: NewIds) -> Line? {
 }
 
 // This is none if the IDs are in place, or if there's no telling which node a reference names.
-pub fn renumbered(lines: [Line]) -> List<Line>? {
+pub fn mend_ids(lines: [Line]) -> List<Line>? {
   claim if result is some(after) { keeps_analysis(lines, after) }
 
-  if lines.is_empty() { return none }
-
-  var ignored = List<Mistake>()
-  nodes = read_draft(lines, edit ignored).nodes
+  nodes = (try draft_of(lines)).nodes
   if numbering_mistake(nodes) is none { return none }
 
   new_ids = try new_ids_of(nodes)

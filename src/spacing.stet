@@ -2,8 +2,7 @@
 import ./analysis { has_same_links, is_other_item, keeps_analysis, other_items, says_the_same }
 import ./blocks { Line }
 import ./columns { get_column, with_column }
-import ./draft { read_draft }
-import ./mistake { Mistake }
+import ./draft { draft_of }
 import ./node { Node }
 import ./numbering { numbering_mistake }
 import ./spelling { written_tokens }
@@ -73,19 +72,17 @@ fn respaced_line(line: Line, wrong: Map<Int, Bool>) -> Line {
   with_column(line, :misc, with_space_after(misc, has_space))
 }
 
-// This is none if the written tokens can't be told, or differ from the text in more than spacing.
-pub fn respaced(lines: [Line]) -> List<Line>? {
+// This is none if the spacing is right, or if the written tokens can't be told, or differ from the
+// text in more than spacing.
+pub fn mend_spacing(lines: [Line]) -> List<Line>? {
   claim if result is some(after) { keeps_analysis(lines, after) }
 
-  if lines.is_empty() { return none }
-
-  var ignored = List<Mistake>()
-  draft = read_draft(lines, edit ignored)
+  draft = try draft_of(lines)
   if numbering_mistake(draft.nodes) is not none { return none }
 
-  text = try draft.required_comment("text", edit ignored)
+  text = try draft.comments.first_where(comment => comment.key == "text")
   wrong = try wrong_spacing(written_tokens(draft.nodes), text.value)
-  lines.map(line => respaced_line(line, wrong))
+  if wrong.is_empty() { none } else { lines.map(line => respaced_line(line, wrong)) }
 }
 
 expect with_space_after("", false) == "SpaceAfter=No".bytes
