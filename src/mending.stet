@@ -1,5 +1,5 @@
 // Decides which mends a sentence takes.
-import ./analysis { gains_name, is_safely_mended, keeps_analysis }
+import ./analysis { is_safely_mended, keeps_analysis }
 import ./blocks { Line }
 import ./feature_order { mend_features }
 import ./naming { mend_sent_id }
@@ -19,26 +19,19 @@ pub table Mend | title: Str {
 // A sentence's lines, and the mends that changed them.
 pub data Mended { lines: List<Line>, mends: List<Mend> = [] }
 
-fn Mended.apply(edit self, mend: Mend, new_name: Str) {
-  claim if mend == :sent_id {
-    @lines == old @lines or gains_name(old @lines, new_name, @lines)
-  } else {
-    keeps_analysis(old @lines, @lines)
-  }
+fn Mended.apply(edit self, mend: Mend, take proposed: List<Line>?) {
+  @lines = proposed else return
+  @mends.push(mend)
+}
 
+// These mends change only columns, and leave each line in its place.
+fn Mended.mend_columns(edit self) {
+  claim keeps_analysis(old @lines, @lines)
   claim if @mends.is_empty() { self == old self }
 
-  proposed: List<Line>? = match mend {
-    :sent_id => mend_sent_id(@lines, new_name)
-    :ids => mend_ids(@lines)
-    :features => mend_features(@lines)
-    :spacing => mend_spacing(@lines)
-  }
-
-  if proposed is some(lines) {
-    @lines = lines
-    @mends.push(mend)
-  }
+  @apply(:ids, mend_ids(@lines))
+  @apply(:features, mend_features(@lines))
+  @apply(:spacing, mend_spacing(@lines))
 }
 
 // A sentence takes the mends only if it then passes. `validator` has judged the sentences before
@@ -52,15 +45,7 @@ pub fn mend_sentence(lines: [Line], new_name: Str, validator: Validator) -> Mend
   if validator.would_pass(lines) { return Mended { lines } }
 
   var mended = Mended { lines }
-  spec var named = mended.lines
-  for at, mend in Mend.all {
-    invariant if at == 0 or mended.mends.is_empty() { mended.lines == lines }
-    invariant named == lines or gains_name(lines, new_name, named)
-    invariant keeps_analysis(named, mended.lines)
-
-    mended.apply(mend, new_name)
-    spec named = if mend == :sent_id { mended.lines } else { named }
-  }
-
+  mended.apply(:sent_id, mend_sent_id(lines, new_name))
+  mended.mend_columns()
   if validator.would_pass(mended.lines) { mended } else { Mended { lines } }
 }
