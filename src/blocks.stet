@@ -266,3 +266,15 @@ pub fn Splitter.finish(edit self) -> Block? {
   @report("the last sentence must be followed by a blank line")
   @end_block()
 }
+
+// Splits a whole file that's in memory.
+pub fn split_file(bytes: [u8], handle: fn(Block)) {
+  if bytes.is_empty() { return }
+
+  var splitter = Splitter()
+  for line in (bytes.strip_suffix("\n") else bytes).split('\n') {
+    if splitter.add(line) is some(block) { handle(block) }
+  }
+
+  if splitter.finish() is some(block) { handle(block) }
+}

@@ -64,3 +64,15 @@ test "a mistake of layout goes with its line to the new block" {
     "2=#; 3=1\tb; 2: lines must end with LF, not CR LF (reported once per file)",
   ]
 }
+
+fn line_counts(file: Str) -> List<Int> {
+  var counts = List<Int>()
+  split_file(file, block => counts.push(block.lines.size))
+  counts
+}
+
+test "a file in memory is split at each LF, whether or not it ends with one" {
+  expect line_counts("").is_empty()
+  expect line_counts("\n") == [0]
+  expect line_counts("a\nb\n\nc{each("", "\n", "\n\n")}") == [2, 1]
+}

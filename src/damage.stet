@@ -22,7 +22,7 @@ fn damage_in(line: Line) -> Text? {
   none
 }
 
-pub fn first_damaged(lines: [Line]) -> DamagedLine? {
+fn first_damaged(lines: [Line]) -> DamagedLine? {
   claim result?.number == lines.first_where(line => is_damaged(line))?.number
 
   for line in lines {
@@ -30,4 +30,11 @@ pub fn first_damaged(lines: [Line]) -> DamagedLine? {
   }
 
   none
+}
+
+// Fails with the first damaged line, if there is one.
+pub fn refuse_damage(lines: [Line]) {
+  claim fails == any line in lines { is_damaged(line) }
+
+  if first_damaged(lines) is some(line) { fail line }
 }

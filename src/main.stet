@@ -7,8 +7,8 @@ must only panic explicitly
 
 import cli
 import io
-import ./blocks { Block, Splitter }
-import ./damage { DamagedLine, is_damaged }
+import ./blocks { Block, Splitter, split_file }
+import ./damage { DamagedLine, is_damaged, refuse_damage }
 import ./drawing { draw }
 import ./mended_file { MendedFile }
 import ./mistake { is_harmless, printable }
@@ -28,7 +28,7 @@ claim before io.save_with(_, _, _) { read_blocks returned _ }
 
 // Nothing is saved if any line that was read for mending is damaged.
 claim before io.save_with(_, _, _) {
-  MendedFile.add never failed
+  refuse_damage never failed
     and every MendedFile.add(_, block) returned _ {
       every line in block.lines { not is_damaged(line) }
     }
@@ -110,7 +110,11 @@ fn check_file(path: Path?, name: Str, is_quiet: Bool, edit tally: Tally) {
 
 fn fix_file(input: Path?, out: cli.File, is_quiet: Bool, edit tally: Tally) {
   var mended = MendedFile()
-  read_blocks(input, block => mended.add(block))
+  read_blocks(input, block => {
+    refuse_damage(block.lines)
+    mended.add(block)
+  })
+
   mended.finish()
   save(out.path(), mended.bytes)
 
@@ -122,7 +126,7 @@ fn fix_file(input: Path?, out: cli.File, is_quiet: Bool, edit tally: Tally) {
 
   // OUT isn't read back, since that could fail when it has already been replaced.
   var validator = Validator()
-  mended.for_each_block(block => show(validator.judge(block), name, is_quiet, edit tally))
+  split_file(mended.bytes, block => show(validator.judge(block), name, is_quiet, edit tally))
 }
 
 const stdin_name = "<stdin>"

@@ -1,7 +1,6 @@
 // Builds the mended copy of a file, a block at a time.
 import ./analysis { is_safely_mended, keeps_analysis }
-import ./blocks { Block, Line, Splitter }
-import ./damage { first_damaged, is_damaged }
+import ./blocks { Block, Line }
 import ./mending { Mend, mend_sentence }
 import ./naming { add_names, free_name, has_name, is_first_free, is_name_in }
 import ./validator { Validator }
@@ -62,12 +61,9 @@ fn MendedFile.write_mended(edit self, lines: [Line], taken: Set<Text>) -> List<L
 }
 
 pub fn MendedFile.add(edit self, block: Block) {
-  // A block is refused just if it has a damaged line.
-  claim fails == any line in block.lines { is_damaged(line) }
-
-  // Any other sentence either waits its turn, or adds its lines, with their analysis, and then one
+  // A sentence either waits its turn, or adds its lines, with their analysis, and then one
   // empty line. Nothing else is added.
-  claim if fails or block.lines.is_empty() {
+  claim if block.lines.is_empty() {
     @bytes == old @bytes and @waiting == old @waiting
   } else if (old @waiting).is_empty() and has_name(block.lines) {
     @waiting.is_empty() and any written: List<Line> {
@@ -78,13 +74,10 @@ pub fn MendedFile.add(edit self, block: Block) {
   }
 
   // Each of its sent_ids is kept from new names, whether or not it passes.
-  claim if succeeds {
-    every name: Text {
-      @names.has(name) == ((old @names).has(name) or is_name_in(block.lines, name))
-    }
+  claim every name: Text {
+    @names.has(name) == ((old @names).has(name) or is_name_in(block.lines, name))
   }
 
-  if first_damaged(block.lines) is some(line) { fail line }
   if not block.mistakes.is_empty() { @has_new_layout = true }
   if block.lines.is_empty() { return }
 
@@ -129,14 +122,5 @@ pub fn MendedFile.finish(edit self) {
 
     written = @write_mended(lines, taken)
     spec done += [written]
-  }
-}
-
-// Splits the copy as any file is split. Its last block ends with a blank line, like the others.
-pub fn MendedFile.for_each_block(self, handle: fn(Block)) {
-  lines = @bytes.strip_suffix("\n") else return
-  var splitter = Splitter()
-  for line in lines.split('\n') {
-    if splitter.add(line) is some(block) { handle(block) }
   }
 }
