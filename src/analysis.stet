@@ -71,11 +71,12 @@ pub spec fn gains_name(before: [Line], name: Str, after: [Line]) -> Bool {
     }
 }
 
-// All that mending may do: add the new name, and otherwise keep the analysis.
-pub spec fn is_safely_mended(before: [Line], new_name: Str, after: [Line]) -> Bool {
-  keeps_analysis(before, after) or any named: List<Line> {
-    gains_name(before, new_name, named) and keeps_analysis(named, after)
-  }
+// All that mending may do: add the new name, if there is one, and otherwise keep the analysis.
+pub spec fn is_safely_mended(before: [Line], new_name: Str?, after: [Line]) -> Bool {
+  keeps_analysis(before, after)
+    or (new_name is some(name) and any named: List<Line> {
+      gains_name(before, name, named) and keeps_analysis(named, after)
+    })
 }
 
 // The usual way to keep every head is to leave the IDs and heads as they are.

@@ -10,7 +10,7 @@ import io
 import ./blocks { Block, Splitter, split_file }
 import ./damage { DamagedLine, is_damaged, refuse_damage }
 import ./drawing { draw }
-import ./mended_file { MendedFile }
+import ./mender { Mender }
 import ./mistake { is_harmless, printable }
 import ./saving { save }
 import ./validator { Report, Validator }
@@ -29,7 +29,7 @@ claim before io.save_with(_, _, _) { read_blocks returned _ }
 // Nothing is saved if any line that was read for mending is damaged.
 claim before io.save_with(_, _, _) {
   refuse_damage never failed
-    and every MendedFile.add(_, block) returned _ {
+    and every Mender.add(_, block) returned _ {
       every line in block.lines { not is_damaged(line) }
     }
 }
@@ -109,13 +109,13 @@ fn check_file(path: Path?, name: Str, is_quiet: Bool, edit tally: Tally) {
 }
 
 fn fix_file(input: Path?, out: cli.File, is_quiet: Bool, edit tally: Tally) {
-  var mended = MendedFile()
+  var mender = Mender()
   read_blocks(input, block => {
     refuse_damage(block.lines)
-    mended.add(block)
+    mender.add(block)
   })
 
-  mended.finish()
+  mended = mender.finish()
   save(out.path(), mended.bytes)
 
   name = out.text()

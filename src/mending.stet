@@ -35,8 +35,8 @@ fn Mended.mend_columns(edit self) {
 }
 
 // A sentence takes the mends only if it then passes. `validator` has judged the sentences before
-// it, and `new_name` is the sent_id that it may be given if it has none.
-pub fn mend_sentence(lines: [Line], new_name: Str, validator: Validator) -> Mended {
+// it, and `new_name` is the sent_id to give it if it lacks one.
+pub fn mend_sentence(lines: [Line], new_name: Str?, validator: Validator) -> Mended {
   claim is_safely_mended(lines, new_name, result.lines)
   claim if validator.accepts(lines) { result.lines == lines }
   claim result.lines == lines or validator.accepts(result.lines)
@@ -45,7 +45,7 @@ pub fn mend_sentence(lines: [Line], new_name: Str, validator: Validator) -> Mend
   if validator.would_pass(lines) { return Mended { lines } }
 
   var mended = Mended { lines }
-  mended.apply(:sent_id, mend_sent_id(lines, new_name))
+  if new_name is some(name) { mended.apply(:sent_id, mend_sent_id(lines, name)) }
   mended.mend_columns()
   if validator.would_pass(mended.lines) { mended } else { Mended { lines } }
 }
