@@ -2,7 +2,7 @@
 import ./analysis { is_safely_mended, keeps_analysis }
 import ./blocks { Block, Line }
 import ./mended_file { MendedFile, ended_sentence }
-import ./naming { add_names, free_name, has_name, is_first_free, is_name_in }
+import ./naming { Place, add_names, free_name, has_name, is_first_free, is_name_in }
 
 // A new name mustn't be in any sent_id comment of the input, even a later one. So the first
 // sentence with no sent_id waits for the end of the file, and so do all those after it.
@@ -45,7 +45,7 @@ spec fn ended_sentences(sentences: [List<Line>]) -> [u8] {
 
 // If the sentence gains a name, it's the first for some place that isn't one of these.
 spec fn is_mended_avoiding(names: Set<Text>, before: [Line], after: [Line]) -> Bool {
-  keeps_analysis(before, after) or any place: Int {
+  keeps_analysis(before, after) or any place: Place {
     any name: Text {
       is_first_free(name, place, names) and is_safely_mended(before, name, after)
     }

@@ -40,8 +40,11 @@ pub fn add_names(lines: [Line], edit names: Set<Text>) {
   }
 }
 
+// Where a sentence stands in its file, from 1.
+pub type Place = Int where it >= 1
+
 // The names that a sentence may get are sN, sN-2, sN-3 and so on, where N is its place.
-spec fn nth_name(place: Int, attempt: Int) -> [u8] {
+spec fn nth_name(place: Place, attempt: Int) -> [u8] {
   if attempt == 1 {
     ['s'] + decimal(place)
   } else {
@@ -49,7 +52,7 @@ spec fn nth_name(place: Int, attempt: Int) -> [u8] {
   }
 }
 
-pub spec fn is_first_free(name: Str, place: Int, taken: Set<Text>) -> Bool {
+pub spec fn is_first_free(name: Str, place: Place, taken: Set<Text>) -> Bool {
   not taken.has(name) and any attempt: Int {
     attempt >= 1 and name.bytes == nth_name(place, attempt) and every earlier in 1..attempt {
       any other: Text { taken.has(other) and other.bytes == nth_name(place, earlier) }
@@ -57,7 +60,7 @@ pub spec fn is_first_free(name: Str, place: Int, taken: Set<Text>) -> Bool {
   }
 }
 
-pub fn free_name(place: Int, taken: Set<Text>) -> Text {
+pub fn free_name(place: Place, taken: Set<Text>) -> Text {
   claim is_first_free(result, place, taken)
 
   var name = "s{place}", attempt = 1
