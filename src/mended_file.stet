@@ -41,6 +41,7 @@ fn MendedFile.write_sentence(edit self, lines: [Line]) {
 pub fn MendedFile.write_mended(edit self, lines: [Line], new_name: Str?) -> List<Line> {
   claim is_safely_mended(lines, new_name, result)
   claim @bytes == old @bytes + ended_sentence(result)
+  claim @sentence_count == old @sentence_count + 1
 
   @sentence_count += 1
   mended = mend_sentence(lines, new_name, @validator)

@@ -43,12 +43,10 @@ spec fn ended_sentences(sentences: [List<Line>]) -> [u8] {
   sentences.flat_map(lines => ended_sentence(lines))
 }
 
-// If the sentence gains a name, it's the first for some place that isn't one of these.
-spec fn is_mended_avoiding(names: Set<Text>, before: [Line], after: [Line]) -> Bool {
-  keeps_analysis(before, after) or any place: Place {
-    any name: Text {
-      is_first_free(name, place, names) and is_safely_mended(before, name, after)
-    }
+// If the sentence gains a name, it's the first for its place that isn't one of these.
+spec fn is_mended_avoiding(names: Set<Text>, place: Place, before: [Line], after: [Line]) -> Bool {
+  keeps_analysis(before, after) or any name: Text {
+    is_first_free(name, place, names) and is_safely_mended(before, name, after)
   }
 }
 
@@ -58,7 +56,12 @@ pub fn Mender.finish(take self) -> MendedFile {
   claim any written: List<List<Line>> {
     written.size == (old @waiting).size
       and (every at in 0..written.size {
-        is_mended_avoiding(old @names, (old @waiting)[at], written[at])
+        is_mended_avoiding(
+          old @names,
+          old @file.sentence_count + at + 1,
+          (old @waiting)[at],
+          written[at],
+        )
       })
       and result.bytes == old @file.bytes + ended_sentences(written)
   }
@@ -69,7 +72,15 @@ pub fn Mender.finish(take self) -> MendedFile {
   // Taking the sentences frees each one's memory as the copy grows.
   for next, lines in take @waiting {
     invariant done.size == next and file.bytes == old @file.bytes + ended_sentences(done)
-    invariant every at in 0..next { is_mended_avoiding(old @names, (old @waiting)[at], done[at]) }
+    invariant file.sentence_count == old @file.sentence_count + next
+    invariant every at in 0..next {
+      is_mended_avoiding(
+        old @names,
+        old @file.sentence_count + at + 1,
+        (old @waiting)[at],
+        done[at],
+      )
+    }
 
     name: Text? = if has_name(lines) { none } else { free_name(file.sentence_count + 1, @names) }
     written = file.write_mended(lines, name)
