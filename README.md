@@ -87,7 +87,7 @@ the meaning of whitespace and NFC from Stet's libraries.
 - **Trees.** The outline from which a tree is drawn has every word once, under its own head.
 - **Mending.** Mending a sentence keeps its lines in order, and keeps its comments, forms, lemmas, tags,
   DEPRELs, features and the MISC items that aren't about spacing. Each HEAD names the line that it named.
-  A sentence that would pass isn't changed. That a mended one passes is checked on every call.
+  A sentence that would pass takes no mend. That a mended one passes is checked on every call.
 - **New names.** The only line that a sentence can gain is a missing sent_id. Its name is the first of
   `sN`, `sN-2` and so on that none of the sentences given to mending has.
 - **Saving.** Files are changed only by Stet's atomic save. Nothing is saved if no input was named, if
@@ -105,8 +105,9 @@ the meaning of whitespace and NFC from Stet's libraries.
   the report of mends, the line given in a refusal, and the line that's blamed for a text, a tree or a
   comment. The report of a wrong option is tested for control characters.
 - **Mending.** Tests show that a sentence which can be mended is, just as the rules say, including its
-  DEPS and its ranges. They show that N is the sentence's place in the file, that no two new names are
-  the same, that a sentence which passed still passes in OUT, and that mending again changes nothing.
+  DEPS and its ranges, and that mending keeps track of which sent_ids have been used. They show that N
+  is the sentence's place in the file, that no two new names are the same, that a sentence which passed
+  still passes in OUT, and that mending again changes nothing.
 - **Failures.** That OUT is whole or as it was is tested with a kill, a power cut and a failing disk at
   each file operation.
 
